@@ -1,0 +1,3 @@
+// Estimates how a signal's power is spread over frequency, by Welch's method.
+
+pub module
