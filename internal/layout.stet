@@ -1,0 +1,50 @@
+// Works out how long the segments are, and how far apart they start.
+
+import ./problem { Problem }
+
+// With fewer samples, a straight line would fit them all, and leave nothing to measure.
+const shortest_segment = 3
+
+// Segments are `length` samples long, and one starts every `step` samples.
+pub data Layout { rate: F64, length: Size, step: Size }
+  where length >= shortest_segment and 1 <= step <= length
+
+// Chooses the shortest segment that gives the resolution that's wanted, or a finer one.
+pub fn choose(sample_count: Size, rate: F64, resolution: F64, overlap: F64) -> Layout {
+  claim if succeeds { result.length <= sample_count }
+
+  if not is_positive(rate) { fail Problem.bad_rate(rate) }
+  if not is_positive(resolution) { fail Problem.bad_resolution(resolution) }
+  if not (0.0 <= overlap < 1.0) { fail Problem.bad_overlap(overlap) }
+
+  needed = round_up(rate / resolution)
+  length = needed.to_int(0, sample_count) else fail Problem.too_few_samples(needed)
+  if length < shortest_segment {
+    fail Problem.resolution_too_coarse(rate / F64(shortest_segment))
+  }
+
+  shared = (overlap * F64(length)).floor().to_int(0, length - 1) else panic("overlap is below 1")
+  Layout { rate, length, step: length - shared }
+}
+
+fn is_positive(x: F64) -> Bool { x.is_finite() and x > 0.0 }
+
+// Rounds up, unless only the rounding of floats put the ratio above a whole number. In floats
+// 2.1 / 0.3 is 7.000000000000001, and whoever wrote those numbers meant 7.
+fn round_up(ratio: F64) -> F64 {
+  nearest = ratio.round()
+  if ratio.is_near(nearest, 4.0 * F64.epsilon() * nearest) { nearest } else { ratio.ceil() }
+}
+
+// The spacing of the frequencies.
+pub fn Layout.resolution(self) -> F64 { @rate / F64(@length) }
+
+// The number of frequencies, from 0 up to half the sample rate.
+pub fn Layout.bin_count(self) -> Size { @length / 2 + 1 }
+
+pub fn Layout.frequencies(self) -> List<F64> {
+  // Multiplying before dividing gives 0.3 and not 0.30000000000000004. The rate's exponent is set
+  // aside so that the product can't overflow.
+  (fraction, exponent) = @rate.frexp()
+  List.filled_by(@bin_count(), bin => (F64(bin) * fraction / F64(@length)).ldexp(exponent))
+}

@@ -1,0 +1,20 @@
+// The reasons for which the package refuses a call.
+
+pub type Problem =
+  | bad_rate(F64)
+  | bad_resolution(F64)
+  | bad_overlap(F64)
+  | resolution_too_coarse(F64)  // It holds the coarsest resolution that's possible.
+  | too_few_samples(F64)        // It holds the number needed, which can be too large for an Int.
+
+Problem is Shown {
+  fn text(self) -> Text {
+    match self {
+      :bad_rate(rate) => "the sample rate has to be a finite number above 0, not {rate}"
+      :bad_resolution(wanted) => "the resolution has to be a finite number above 0, not {wanted}"
+      :bad_overlap(overlap) => "the overlap has to be at least 0 and less than 1, not {overlap}"
+      :resolution_too_coarse(coarsest) => "the resolution has to be {coarsest} or finer"
+      :too_few_samples(needed) => "this resolution needs at least {needed} samples"
+    }
+  }
+}
