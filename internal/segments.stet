@@ -1,0 +1,77 @@
+// Cuts a recording into segments, and marks the ones that contain a gap.
+
+import ./layout { Layout }
+
+// A segment covers the samples from `start` up to, but not including, `end`.
+pub data Segment { start: Size, end: Size, status: Status }
+
+// A skipped segment holds the position in the recording of its first missing sample.
+pub type Status = used | skipped(Size)
+
+pub fn Segment.is_used(self) -> Bool { @status is :used }
+
+// Says that `segments` has every whole segment of the recording, once each and in order.
+pub spec fn lists_all(segments: [Segment], length: Int, step: Int, sample_count: Int) -> Bool {
+  segments.size * step + length > sample_count and every i in 0..segments.size {
+    segments[i].start == i * step
+      and segments[i].end == i * step + length
+      and segments[i].end <= sample_count
+  }
+}
+
+pub spec fn has_no_gap(samples: [F64], start: Int, end: Int) -> Bool {
+  0 <= start and end <= samples.size and every at in start..end { samples[at].is_finite() }
+}
+
+// Says that a used segment is complete in both channels, and that a skipped one names its first
+// missing sample.
+pub spec fn is_marked_right(segment: Segment, first: [F64], second: [F64]) -> Bool {
+  match segment.status {
+    :used => has_no_gap(first, segment.start, segment.end)
+      and has_no_gap(second, segment.start, segment.end)
+    :skipped(at) => segment.start <= at < segment.end
+      and at < first.size
+      and at < second.size
+      and not (first[at].is_finite() and second[at].is_finite())
+      and has_no_gap(first, segment.start, at)
+      and has_no_gap(second, segment.start, at)
+  }
+}
+
+// Lists the segments of two channels. For a single channel, pass it as both.
+pub fn cut(layout: Layout, first: [F64], second: [F64]) -> List<Segment> {
+  require first.size == second.size
+
+  claim lists_all(result, layout.length, layout.step, first.size)
+  claim every segment in result { is_marked_right(segment, first, second) }
+
+  // Each sample is tested about once, however much the segments overlap.
+  var segments = List<Segment>(), start = 0, gap = next_gap(first, second, 0)
+  while start + layout.length <= first.size {
+    invariant every segment in segments { is_marked_right(segment, first, second) }
+    invariant has_no_gap(first, start, gap) and has_no_gap(second, start, gap)
+    invariant gap == first.size or not (first[gap].is_finite() and second[gap].is_finite())
+
+    if gap < start { gap = next_gap(first, second, start) }
+    end = start + layout.length
+    segments.push(Segment { start, end, status: if gap < end { :skipped(gap) } else { :used } })
+    start += layout.step
+  }
+
+  segments
+}
+
+// Finds the next sample that either channel is missing, or else the end of the recording.
+fn next_gap(first: [F64], second: [F64], from: Size) -> Size {
+  require first.size == second.size, from <= first.size
+
+  claim from <= result <= first.size
+  claim has_no_gap(first, from, result) and has_no_gap(second, from, result)
+  claim result == first.size or not (first[result].is_finite() and second[result].is_finite())
+
+  for at in from..first.size {
+    if not (first[at].is_finite() and second[at].is_finite()) { return at }
+  }
+
+  first.size
+}
