@@ -30,4 +30,6 @@ pub inline fn Complex.scaled(self, factor: F64) -> Complex {
   Complex { re: @re * factor, im: @im * factor }
 }
 
+pub inline fn Complex.conjugate(self) -> Complex { Complex { re: @re, im: -@im } }
+
 pub inline fn Complex.magnitude(self) -> F64 { @re.hypot(@im) }
