@@ -1,3 +1,45 @@
 // Estimates how a signal's power is spread over frequency, by Welch's method.
+//
+// The recording is cut into overlapping segments. Each has its trend removed and its ends tapered,
+// and their spectra are averaged. A sample that's NaN or infinite is missing, and a segment that
+// contains one is skipped.
 
 pub module
+
+import ./internal/layout
+import ./internal/options
+import ./internal/problem
+import ./internal/segments { is_marked_right, lists_all }
+import ./internal/spectrum as spectra
+import ./internal/taper
+import ./internal/trend
+
+pub type Options = options.Options
+pub type Taper = taper.Taper
+pub type Trend = trend.Trend
+
+pub type Spectrum = spectra.Spectrum
+pub type Layout = layout.Layout
+pub type Segment = segments.Segment
+pub type Status = segments.Status
+
+pub type Problem = problem.Problem
+
+// Estimates the power spectrum of `samples`, which were taken `rate` times a second. Its
+// frequencies are `resolution` hertz apart, or a little closer if that doesn't divide the rate.
+pub fn spectrum(
+  samples: [F64],
+  rate: F64,
+  resolution: F64,
+  options: Options = Options {},
+) -> Spectrum fails Problem {
+  claim if succeeds {
+    lists_all(result.segments, result.layout.length, result.layout.step, samples.size)
+  }
+
+  claim if succeeds {
+    every segment in result.segments { is_marked_right(segment, samples, samples) }
+  }
+
+  spectra.estimate(samples, rate, resolution, options)
+}

@@ -32,4 +32,6 @@ pub inline fn Complex.scaled(self, factor: F64) -> Complex {
 
 pub inline fn Complex.conjugate(self) -> Complex { Complex { re: @re, im: -@im } }
 
+pub inline fn Complex.power(self) -> F64 { @re * @re + @im * @im }
+
 pub inline fn Complex.magnitude(self) -> F64 { @re.hypot(@im) }

@@ -42,6 +42,11 @@ pub fn Layout.resolution(self) -> F64 { @rate / F64(@length) }
 // The number of frequencies, from 0 up to half the sample rate.
 pub fn Layout.bin_count(self) -> Size { @length / 2 + 1 }
 
+// A bin also stands for its negative frequency, unless it's at 0 or at half the rate.
+pub fn Layout.sides(self, bin: Size) -> F64 {
+  if bin == 0 or 2 * bin == @length { 1.0 } else { 2.0 }
+}
+
 pub fn Layout.frequencies(self) -> List<F64> {
   // Multiplying before dividing gives 0.3 and not 0.30000000000000004. The rate's exponent is set
   // aside so that the product can't overflow.

@@ -21,3 +21,63 @@ pub fn fourier(samples: [F64], bin: Int) -> (F64, F64) {
 
   (re, im)
 }
+
+// A sine that completes `cycles` periods in every `period` samples.
+pub fn tone(size: Size, amplitude: F64, cycles: F64, period: F64) -> List<F64> {
+  List.filled_by(size, at => amplitude * (tau * cycles * F64(at) / period + 0.3).sin())
+}
+
+pub fn mix(a: [F64], b: [F64]) -> List<F64> { List.filled_by(a.size, at => a[at] + b[at]) }
+
+// The textbook's weights, for a taper with this name.
+pub fn weights(taper: Str, length: Size) -> List<F64> {
+  List.filled_by(length, at => {
+    x = tau * F64(at) / F64(length)
+    match taper {
+      "hann" => (x / 2.0).sin().powi(2)
+      "hamming" => 0.54 - 0.46 * x.cos()
+      "blackman" => 0.42 - 0.5 * x.cos() + 0.08 * (2.0 * x).cos()
+      "rectangular" => 1.0
+      else => panic("unknown taper")
+    }
+  })
+}
+
+// A segment, less the trend with this name, times its weights.
+pub fn tapered(segment: [F64], trend: Str, weights: [F64]) -> List<F64> {
+  var sum_t = 0.0, sum_tt = 0.0, sum_x = 0.0, sum_tx = 0.0
+  for t, x in segment {
+    sum_t += F64(t)
+    sum_tt += F64(t * t)
+    sum_x += x
+    sum_tx += F64(t) * x
+  }
+
+  n = F64(segment.size)
+  slope = if trend == "line" {
+    (n * sum_tx - sum_t * sum_x) / (n * sum_tt - sum_t * sum_t)
+  } else {
+    0.0
+  }
+
+  intercept = if trend == "keep" { 0.0 } else { (sum_x - slope * sum_t) / n }
+  List.filled_by(segment.size, t => (segment[t] - intercept - slope * F64(t)) * weights[t])
+}
+
+// Where the segments that have no gap start.
+pub fn complete_starts(samples: [F64], length: Size, overlap: F64) -> List<Int> {
+  step = length - (overlap * F64(length)).to_int_clamped(0, length)
+  var starts = List<Int>(), start = 0
+  while start + length <= samples.size {
+    if samples[start..start + length].all(x => x.is_finite()) { starts.push(start) }
+    start += step
+  }
+
+  starts
+}
+
+pub fn energy(samples: [F64]) -> F64 {
+  var total = 0.0
+  for sample in samples { total += sample * sample }
+  total
+}

@@ -6,6 +6,8 @@ pub type Problem =
   | bad_overlap(F64)
   | resolution_too_coarse(F64)  // It holds the coarsest resolution that's possible.
   | too_few_samples(F64)        // It holds the number needed, which can be too large for an Int.
+  | no_complete_segment
+  | overflow
 
 Problem is Shown {
   fn text(self) -> Text {
@@ -15,6 +17,8 @@ Problem is Shown {
       :bad_overlap(overlap) => "the overlap has to be at least 0 and less than 1, not {overlap}"
       :resolution_too_coarse(coarsest) => "the resolution has to be {coarsest} or finer"
       :too_few_samples(needed) => "this resolution needs at least {needed} samples"
+      :no_complete_segment => "every segment has a gap: a coarser resolution makes them shorter"
+      :overflow => "the power is too large for a 64-bit float: use larger units"
     }
   }
 }

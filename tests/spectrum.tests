@@ -1,0 +1,92 @@
+import math
+import welch { Options, Taper }
+import ../internal/plain
+import ./cases { Case, rate }
+
+test "the density and the total power match a plain version" (case: Case) {
+  samples = case.samples()
+  starts = plain.complete_starts(samples, case.length, case.options().overlap)
+  if starts.is_empty() {
+    expect welch.spectrum(
+      samples,
+      rate,
+      case.resolution(),
+      case.options(),
+    ) fails :no_complete_segment
+    return
+  }
+
+  spectrum = welch.spectrum(samples, rate, case.resolution(), case.options())
+  expect spectrum.segments.filter(segment => segment.is_used()).map(used => Int(used.start))
+    == starts
+
+  tapered = case.tapered(samples, starts)
+  divisor = F64(starts.size) * plain.energy(plain.weights(case.taper.name, case.length))
+  mean_energy = math.sum_of(tapered, segment => plain.energy(segment)) / divisor
+  tolerance = 1e-12 * (mean_energy + mean_energy.sqrt())
+  expect spectrum.total_power.is_near(mean_energy, tolerance)
+
+  // Fold the negative frequencies onto the positive ones.
+  var expected = List.filled(case.length / 2 + 1, 0.0)
+  for segment in tapered {
+    for bin in 0..case.length {
+      (re, im) = plain.fourier(segment, bin)
+      expected[min(bin, case.length - bin)] += (re * re + im * im) / (divisor * rate)
+    }
+  }
+
+  expect spectrum.density.size == expected.size
+  for bin, density in spectrum.density {
+    expect density.is_near(expected[bin], tolerance / case.resolution())
+    expect spectrum.frequencies[bin].is_near(F64(bin) * case.resolution(), 1e-12)
+  }
+}
+
+test "a sine of amplitude 3 peaks at its frequency, and has a power of 4.5 under any taper" {
+  options = Options { taper: each(Taper.all), trend: :mean }
+  spectrum = welch.spectrum(plain.tone(2000, 3.0, 50.0, 1000.0), 1000.0, 2.0, options)
+  expect spectrum.total_power.is_near(4.5, 1e-12)
+  peak = spectrum.density.find_max_by(density => density) else panic("there are frequencies")
+  expect spectrum.frequencies[peak] == 50.0
+}
+
+test "white noise of variance 1 at 100 Hz has a density of 0.02 per hertz at any resolution" {
+  density = welch.spectrum(plain.noise(40_000, 1), 100.0, each(0.5, 1.0, 3.0)).density
+  inner = density[2..density.size - 1]
+  expect (math.sum(inner) / F64(inner.size)).is_near(0.02, 0.0005)
+}
+
+test "the samples of a skipped segment have no effect" {
+  var samples = plain.noise(40, 1)
+  samples[0] = F64.nan()
+  before = welch.spectrum(samples, 8.0, 1.0)
+  samples[1..4].fill(1e300)
+  expect welch.spectrum(samples, 8.0, 1.0).density == before.density
+}
+
+test "very large and very small units give the same spectrum" {
+  exponent = each(-450, 450)
+  samples = plain.noise(64, 1)
+  scaled = welch.spectrum(samples.map(sample => sample.ldexp(exponent)), 16.0, 1.0)
+  expect scaled.density.map(value => value.ldexp(-2 * exponent))
+    == welch.spectrum(samples, 16.0, 1.0).density
+}
+
+test "a power or a density that overflows is refused" {
+  expect welch.spectrum(plain.tone(64, each(1e160, 1.7e308), 3.0, 16.0), 16.0, 1.0) fails :overflow
+  expect welch.spectrum(plain.tone(64, 1e10, 3.0, 16.0), 16e-300, 1e-300) fails :overflow
+}
+
+expect welch.spectrum([], 8.0, 1.0) fails :too_few_samples(_)
+expect welch.spectrum(List.filled(99, F64.nan()), 8.0, 1.0) fails :no_complete_segment
+
+test "any floats give finite power that isn't negative, or a refusal" (
+  samples: List<F64>,
+  options: Options,
+) {
+  spectrum = welch.spectrum(samples, 4.0, 1.0, Options { ..options, overlap: 0.5 }) catch _ {
+    return
+  }
+
+  expect spectrum.density.all(density => density.is_finite() and density >= 0.0)
+}
