@@ -14,6 +14,7 @@ pub type Spectrum {
   pub readonly frequencies: List<F64>,  // In Hz, from 0 up to half the rate.
   pub readonly density: List<F64>,      // The one-sided power density at each frequency, in V²/Hz.
   pub readonly total_power: F64,        // In V².
+  powers: List<F64>,                    // Each bin's part of the total.
 }
 
 pub fn estimate(samples: [F64], rate: F64, resolution: F64, options: Options) -> Spectrum {
@@ -36,5 +37,38 @@ pub fn estimate(samples: [F64], rate: F64, resolution: F64, options: Options) ->
     fail Problem.overflow
   }
 
-  Spectrum { layout, segments: listed, frequencies: layout.frequencies(), density, total_power }
+  Spectrum {
+    layout,
+    segments: listed,
+    frequencies: layout.frequencies(),
+    density,
+    total_power,
+    powers,
+  }
+}
+
+// The power between two frequencies, in V². Each bin's power is spread evenly over the frequencies
+// that are nearest to it, so neighboring bands add up wherever they meet.
+pub fn Spectrum.band_power(self, low: F64, high: F64) -> F64 fails Problem {
+  // The recording says nothing about higher frequencies, so a band that reached them would be
+  // undercounted.
+  half_rate = @layout.rate / 2.0
+  if not (0.0 <= low <= high <= half_rate) { fail Problem.bad_band(low, high, half_rate) }
+
+  // These are measured in bins.
+  length = F64(@layout.length)
+  (from, to) = (low / @layout.rate * length, high / @layout.rate * length)
+
+  var total = 0.0
+  for bin in nearest_bin(from)..min(nearest_bin(to) + 1, @powers.size) {
+    // A bin at 0 or at half the rate is only half as wide as the others.
+    (left, right) = (max(F64(bin) - 0.5, 0.0), min(F64(bin) + 0.5, length / 2.0))
+    total += @powers[bin] * ((min(right, to) - max(left, from)) / (right - left))
+  }
+
+  total
+}
+
+fn nearest_bin(position: F64) -> Int {
+  position.round().to_int() else panic("the band was checked")
 }
