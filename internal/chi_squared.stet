@@ -1,0 +1,72 @@
+// The chi-squared distribution, which an average of noisy spectra follows. It's a gamma
+// distribution whose shape is half the degrees of freedom, stretched by 2.
+
+const tolerance = 1e-15
+
+// The two values that leave a probability of `tail` below the first, and `tail` above the second.
+pub fn limits(freedom: F64, tail: F64) -> (F64, F64) {
+  require freedom.is_finite(), freedom > 0.0, 1e-20 <= tail <= 0.5
+
+  // By Chernoff's bound, the probability of a value above `top` is under 1e-43.
+  shape = freedom / 2.0
+  top = 2.0 * shape + 200.0
+  low = first_where(top, x => tails(shape, x).below >= tail)
+  high = first_where(top, x => tails(shape, x).above <= tail)
+  (2.0 * low, 2.0 * high)
+}
+
+// Finds the least float above 0 that passes a test, given that all from there up to `top` do.
+// Positive floats are in the same order as their bits, so this takes at most 63 steps.
+fn first_where(top: F64, passes: fn(F64) -> Bool) -> F64 {
+  var low: u64 = 0, high = top.bits()
+  while high - low > 1 {
+    middle = low + (high - low) / 2
+    if passes(F64.from_bits(middle)) { high = middle } else { low = middle }
+  }
+
+  F64.from_bits(high)
+}
+
+data Tails { below: F64, above: F64 }
+
+// The gamma distribution's probabilities on each side of x. The far side is worked out directly,
+// since subtracting from 1 would lose a small probability.
+fn tails(shape: F64, x: F64) -> Tails {
+  factor = (shape * x.ln() - x - shape.ln_gamma()).exp()
+  if x < shape + 1.0 {
+    below = factor * lower_series(shape, x)
+    Tails { below, above: 1.0 - below }
+  } else {
+    above = factor * upper_fraction(shape, x)
+    Tails { below: 1.0 - above, above }
+  }
+}
+
+// The power series of the lower incomplete gamma function. Its terms shrink if x < shape + 1.
+fn lower_series(shape: F64, x: F64) -> F64 {
+  var term = 1.0 / shape, total = term, divisor = shape
+  while term > total * tolerance {
+    divisor += 1.0
+    term *= x / divisor
+    total += term
+  }
+
+  total
+}
+
+// The continued fraction of the upper incomplete gamma function, evaluated by Lentz's method.
+fn upper_fraction(shape: F64, x: F64) -> F64 {
+  var b = x + 1.0 - shape, c = F64.infinity(), d = 1.0 / b
+  var value = d, depth = 0.0, change = F64.infinity()
+  while (change - 1.0).abs() > tolerance {
+    depth += 1.0
+    a = depth * (shape - depth)
+    b += 2.0
+    c = b + a / c
+    d = 1.0 / (b + a * d)
+    change = c * d
+    value *= change
+  }
+
+  value
+}
