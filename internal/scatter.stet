@@ -1,0 +1,89 @@
+// Works out how one bin of an averaged spectrum would vary, if the signal were Gaussian noise whose
+// density is flat near that bin.
+//
+// A bin's real and imaginary parts are each the dot product of the segment with a fixed list, which
+// is called a probe here. The bin's mean and variance follow from how the probes of the used
+// segments overlap. That accounts for the taper, the trend, the overlap and the gaps all at once.
+
+import math
+import ./complex
+import ./layout { Layout }
+import ./options { Options }
+import ./segments { Segment }
+import ./taper
+import ./trend { Trend }
+
+pub data Scatter {
+  // The degrees of freedom of the chi-squared distribution that has the same mean and variance.
+  freedom: F64,
+
+  // The fraction of the bin's power that's left once the trend is removed.
+  retained: F64,
+}
+
+// If less than this is retained, it's only rounding error.
+const least_retained = 1e-20
+
+pub type Model {
+  layout: Layout,
+  trend: Trend,
+  weights: List<F64>,
+  pair_counts: List<Int>,  // How many pairs of used segments start 0, 1, 2 or more steps apart.
+}
+
+pub fn Model.new(layout: Layout, options: Options, segments: [Segment]) -> Model {
+  overlapping = min(layout.length.ceil_div(layout.step), segments.size)
+  Model {
+    layout,
+    trend: options.trend,
+    weights: taper.weights(options.taper, layout.length),
+    pair_counts: List.filled_by(overlapping, steps => count_pairs(segments, steps)),
+  }
+}
+
+fn count_pairs(segments: [Segment], steps: Size) -> Int {
+  var count = 0
+  for at in steps..segments.size {
+    if segments[at].is_used() and segments[at - steps].is_used() { count += 1 }
+  }
+
+  count
+}
+
+// Returns none if removing the trend leaves nothing in this bin.
+pub fn Model.scatter(self, bin: Size) -> Scatter? {
+  probes = @probes(bin)
+  energy = math.dot(probes[0], probes[0]) + math.dot(probes[1], probes[1])
+  retained = energy / math.dot(@weights, @weights)
+  if retained < least_retained { return none }
+
+  var half_variance = 0.0
+  for steps, count in @pair_counts {
+    shift = steps * @layout.step
+    orders = if steps == 0 { 1.0 } else { 2.0 }
+    for earlier in probes {
+      for later in probes {
+        covariance = math.dot(earlier[shift..], later[..later.size - shift])
+        half_variance += orders * F64(count) * covariance * covariance
+      }
+    }
+  }
+
+  mean = F64(@pair_counts[0]) * energy
+  Scatter { freedom: mean * mean / half_variance, retained }
+}
+
+// Removing a trend is a symmetric projection, so it can be done to the probe and not the segment.
+fn Model.probes(self, bin: Size) -> [List<F64>; 2] {
+  var real = List<F64>(), imaginary = List<F64>(), phase = 0
+  for weight in @weights {
+    point = complex.clockwise(phase, @layout.length).scaled(weight)
+    real.push(point.re)
+    imaginary.push(point.im)
+    phase = (phase + bin) % @layout.length
+  }
+
+  trend.remove(@trend, edit real)
+  trend.remove(@trend, edit imaginary)
+  [real, imaginary]
+}
