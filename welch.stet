@@ -6,6 +6,7 @@
 
 pub module
 
+import ./internal/confidence
 import ./internal/layout
 import ./internal/options
 import ./internal/problem
@@ -19,6 +20,7 @@ pub type Taper = taper.Taper
 pub type Trend = trend.Trend
 
 pub type Spectrum = spectra.Spectrum
+pub type Interval = confidence.Interval
 pub type Layout = layout.Layout
 pub type Segment = segments.Segment
 pub type Status = segments.Status

@@ -12,7 +12,9 @@ pub fn limits(freedom: F64, tail: F64) -> (F64, F64) {
   top = 2.0 * shape + 200.0
   low = first_where(top, x => tails(shape, x).below >= tail)
   high = first_where(top, x => tails(shape, x).above <= tail)
-  (2.0 * low, 2.0 * high)
+
+  // With a tail of one half, both are the median, and rounding could put them out of order.
+  (2.0 * low, 2.0 * max(low, high))
 }
 
 // Finds the least float above 0 that passes a test, given that all from there up to `top` do.

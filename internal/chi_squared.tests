@@ -23,3 +23,8 @@ test "a smaller tail gives wider limits" (tenths: u16, halvings: u8) {
   (inner, outer) = (limits(freedom, tail), limits(freedom, tail / 2.0))
   expect 0.0 < outer.0 < inner.0 < inner.1 < outer.1
 }
+
+test "the limits are in order even where they meet" {
+  (low, high) = limits(F64(each(10..100)) / 10.0, 0.5)
+  expect low <= high
+}

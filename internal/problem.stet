@@ -8,6 +8,7 @@ pub type Problem =
   | too_few_samples(F64)        // It holds the number needed, which can be too large for an Int.
   | no_complete_segment
   | overflow
+  | bad_level(F64)
   | bad_band(F64, F64, F64)  // It holds the band's two ends, and half the sample rate.
 
 Problem is Shown {
@@ -20,6 +21,7 @@ Problem is Shown {
       :too_few_samples(needed) => "this resolution needs at least {needed} samples"
       :no_complete_segment => "every segment has a gap: a coarser resolution makes them shorter"
       :overflow => "the power is too large for a 64-bit float: use larger units"
+      :bad_level(level) => "a confidence level has to be between 0 and 1, as 0.95 is, not {level}"
       :bad_band(low, high, top) => "a band has to run upward within 0 to {top}, not {low} to {high}"
     }
   }

@@ -32,6 +32,8 @@ pub type Model {
 }
 
 pub fn Model.new(layout: Layout, options: Options, segments: [Segment]) -> Model {
+  require segments.any(segment => segment.is_used())
+
   overlapping = min(layout.length.ceil_div(layout.step), segments.size)
   Model {
     layout,

@@ -2,14 +2,17 @@
 
 import math
 import ./analyzer { Analyzer }
+import ./confidence { Interval }
 import ./layout { Layout, choose }
 import ./options { Options }
 import ./problem { Problem }
+import ./scatter { Model }
 import ./segments { Segment }
 
 // The units here are for samples in volts and a rate in hertz.
 pub type Spectrum {
   pub readonly layout: Layout,
+  pub readonly options: Options,
   pub readonly segments: List<Segment>,
   pub readonly frequencies: List<F64>,  // In Hz, from 0 up to half the rate.
   pub readonly density: List<F64>,      // The one-sided power density at each frequency, in V²/Hz.
@@ -39,12 +42,20 @@ pub fn estimate(samples: [F64], rate: F64, resolution: F64, options: Options) ->
 
   Spectrum {
     layout,
+    options,
     segments: listed,
     frequencies: layout.frequencies(),
     density,
     total_power,
     powers,
   }
+}
+
+// For each frequency, an interval that holds the true density with a probability of about `level`,
+// if the signal is steady noise. It allows for the power that removing the trend takes from the
+// lowest frequencies, and runs from 0 to infinity where that takes all of it.
+pub fn Spectrum.confidence_band(self, level: F64 = 0.95) -> List<Interval> fails Problem {
+  confidence.band(@density, Model(@layout, @options, @segments), level)
 }
 
 // The power between two frequencies, in V². Each bin's power is spread evenly over the frequencies

@@ -1,0 +1,36 @@
+// Confidence bands around an averaged spectrum.
+
+import ./chi_squared
+import ./problem { Problem }
+import ./scatter { Model }
+
+pub data Interval { low: F64, high: F64 }
+
+// Bins that are this close to either end of the spectrum are worked out one by one. The others
+// scatter almost alike, and share the middle bin's answer.
+const edge_bins = 12
+
+pub fn check_level(level: F64) {
+  if not (0.0 < level < 1.0) { fail Problem.bad_level(level) }
+}
+
+pub fn band(density: [F64], model: Model, level: F64) -> List<Interval> {
+  check_level(level)
+  middle = multipliers(model, density.size / 2, level)
+  List.filled_by(density.size, bin => {
+    is_near_edge = bin < edge_bins or bin >= density.size - edge_bins
+    match if is_near_edge { multipliers(model, bin, level) } else { middle } {
+      some((low, high)) => Interval { low: density[bin] * low, high: density[bin] * high }
+      none => Interval { low: 0.0, high: F64.infinity() }
+    }
+  })
+}
+
+// What a bin's density is multiplied by to get the ends of its interval. Returns none if removing
+// the trend left nothing to go on.
+fn multipliers(model: Model, bin: Size, level: F64) -> (F64, F64)? {
+  scatter = try model.scatter(bin)
+  (least, most) = chi_squared.limits(scatter.freedom, (1.0 - level) / 2.0)
+  scale = scatter.freedom / scatter.retained
+  (scale / most, scale / least)
+}
