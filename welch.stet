@@ -6,6 +6,7 @@
 
 pub module
 
+import ./internal/coherence as coherences
 import ./internal/confidence
 import ./internal/layout
 import ./internal/options
@@ -21,6 +22,7 @@ pub type Trend = trend.Trend
 
 pub type Spectrum = spectra.Spectrum
 pub type Interval = confidence.Interval
+pub type Coherence = coherences.Coherence
 pub type Layout = layout.Layout
 pub type Segment = segments.Segment
 pub type Status = segments.Status
@@ -44,4 +46,28 @@ pub fn spectrum(
   }
 
   spectra.estimate(samples, rate, resolution, options)
+}
+
+// Estimates how closely `second` follows `first` at each frequency. They have to be sampled at the
+// same moments. A segment is skipped if either has a gap in it, and at least two have to be left.
+pub fn coherence(
+  first: [F64],
+  second: [F64],
+  rate: F64,
+  resolution: F64,
+  options: Options = Options {},
+) -> Coherence fails Problem {
+  claim if succeeds {
+    lists_all(result.segments, result.layout.length, result.layout.step, first.size)
+  }
+
+  claim if succeeds {
+    every segment in result.segments { is_marked_right(segment, first, second) }
+  }
+
+  claim if succeeds {
+    result.segments.count(segment => segment.status is :used) >= 2
+  }
+
+  coherences.estimate(first, second, rate, resolution, options)
 }

@@ -10,6 +10,7 @@ import ./trend { Trend }
 pub type Analyzer {
   trend: Trend,
   weights: List<F64>,
+  weight_sum: F64,
   fourier: Fourier,
   tapered: List<F64>,
   pub readonly bins: List<Complex>,  // The spectrum of the segment that was analyzed last.
@@ -23,6 +24,7 @@ pub fn Analyzer.new(length: Size, options: Options) -> Analyzer {
   Analyzer {
     trend: options.trend,
     weights: weights.map(weight => weight * scale),
+    weight_sum: math.sum(weights) * scale,
     fourier: Fourier(length),
     tapered: List.filled(length, 0.0),
     bins: List.filled(length / 2 + 1, complex.zero),
@@ -38,4 +40,16 @@ pub fn Analyzer.analyze(edit self, segment: [F64]) {
   trend.remove(@trend, edit @tapered)
   for at, edit sample in @tapered { sample *= @weights[at] }
   @fourier.transform(@tapered, edit @bins)
+}
+
+// The power in a bin that could come from rounding alone, if each sample were off by a few units
+// in the last place of the largest one.
+pub fn Analyzer.rounding_floor(self, segment: [F64]) -> F64 {
+  var peak = 0.0
+  for sample in segment {
+    if sample.abs() > peak { peak = sample.abs() }
+  }
+
+  amplitude = 4.0 * F64.epsilon() * peak * @weight_sum
+  max(amplitude * amplitude, F64.smallest_normal())
 }

@@ -7,6 +7,8 @@ pub type Problem =
   | resolution_too_coarse(F64)  // It holds the coarsest resolution that's possible.
   | too_few_samples(F64)        // It holds the number needed, which can be too large for an Int.
   | no_complete_segment
+  | single_segment
+  | different_sizes(Size, Size)
   | overflow
   | bad_level(F64)
   | bad_band(F64, F64, F64)  // It holds the band's two ends, and half the sample rate.
@@ -20,6 +22,8 @@ Problem is Shown {
       :resolution_too_coarse(coarsest) => "the resolution has to be {coarsest} or finer"
       :too_few_samples(needed) => "this resolution needs at least {needed} samples"
       :no_complete_segment => "every segment has a gap: a coarser resolution makes them shorter"
+      :single_segment => "coherence needs two complete segments, since one always looks perfect"
+      :different_sizes(first, second) => "one channel has {first} samples, and the other {second}"
       :overflow => "the power is too large for a 64-bit float: use larger units"
       :bad_level(level) => "a confidence level has to be between 0 and 1, as 0.95 is, not {level}"
       :bad_band(low, high, top) => "a band has to run upward within 0 to {top}, not {low} to {high}"

@@ -1,0 +1,107 @@
+import math
+import welch { Options, Taper, Trend }
+import ../internal/plain
+import ./cases { Case, rate }
+
+// The coherence in one bin, from its definition, for segments that are already tapered.
+fn plain_coherence(first: [List<F64>], second: [List<F64>], bin: Int) -> F64 {
+  var xx = 0.0, yy = 0.0, re = 0.0, im = 0.0
+  for at in 0..first.size {
+    (x, y) = (plain.fourier(first[at], bin), plain.fourier(second[at], bin))
+    xx += x.0 * x.0 + x.1 * x.1
+    yy += y.0 * y.0 + y.1 * y.1
+    re += x.0 * y.0 + x.1 * y.1
+    im += x.0 * y.1 - x.1 * y.0
+  }
+
+  (re * re + im * im) / (xx * yy)
+}
+
+test "coherence matches a plain version" (case: Case, second_gap: u8?) {
+  first = case.samples()
+  var second = plain.noise(first.size, case.seed +% 1)
+  if second_gap is some(gap) { second[Int(gap) % second.size] = F64.infinity() }
+
+  starts = plain.complete_starts(plain.mix(first, second), case.length, case.options().overlap)
+  result = welch.coherence(first, second, rate, case.resolution(), case.options()) catch problem {
+    expect (starts.size, problem) is (0, :no_complete_segment) | (1, :single_segment)
+    return
+  }
+
+  expect result.segments.filter(segment => segment.is_used()).map(used => Int(used.start)) == starts
+  expect result.values.size == case.length / 2 + 1
+
+  (x, y) = (case.tapered(first, starts), case.tapered(second, starts))
+  for bin, value in result.values {
+    // With no taper, removing the mean leaves nothing at frequency 0.
+    if bin == 0 and case.taper is :rectangular and case.trend is not :keep {
+      expect value is none
+    } else {
+      expect value is some(found) and found.is_near(plain_coherence(x, y, bin), 1e-9)
+    }
+  }
+}
+
+test "a scaled copy is perfectly coherent, in any units" {
+  first = plain.noise(200, 1).map(sample => sample * 1e100)
+  factor = each(-3.0, 1e-200, 1e40)
+  result = welch.coherence(first, first.map(sample => sample * factor), 20.0, 1.0)
+  expect result.values.all(value => value is some(found) and 1.0 - 1e-12 <= found <= 1.0)
+}
+
+test "a delayed copy with as much noise again has a coherence of one half" {
+  source = plain.noise(50_001, 1)
+  second = plain.mix(source[..50_000], plain.noise(50_000, 2))
+  values = welch.coherence(source[1..], second, 100.0, 1.0).values.filter_map(value => value)
+  expect (math.sum(values) / 51.0).is_near(0.5, 0.01)
+}
+
+test "one segment is refused, whether the recording is short or gaps took the rest" {
+  var first = plain.noise(20, 1), second = plain.noise(20, 2)
+  expect welch.coherence(first[..11], second[..11], 8.0, 1.0) fails :single_segment
+  expect welch.coherence(first[..12], second[..12], 8.0, 1.0) succeeds
+
+  first[3] = F64.nan()
+  second[12] = F64.nan()
+  expect welch.coherence(first, second, 8.0, 1.0) fails :single_segment
+}
+
+test "channels that are silent in all but one segment don't look perfect" {
+  silence = List.filled(80, 0.0)
+  (first, second) = (plain.noise(8, 1) + silence, plain.noise(8, 2) + silence)
+  result = welch.coherence(first, second, 8.0, 1.0, Options { overlap: 0.0 })
+  expect result.values.all(value => value is none)
+}
+
+test "a channel that's stuck or only drifts has no coherence, even with itself" {
+  slope = each(0.0, 0.1)
+  options = Options { taper: each(Taper.all) }
+  dead = List.filled_by(3000, at => 0.7 + slope * F64(at))
+  expect welch.coherence(dead, dead, 1000.0, 1.0, options).values.all(value => value is none)
+  expect welch.coherence(plain.noise(3000, 1), dead, 1000.0, 1.0, options).values
+    .all(value => value is none)
+}
+
+test "a faint signal on a large offset isn't mistaken for rounding" {
+  faint = plain.noise(3000, 1).map(sample => 1e9 + 1e-3 * sample)
+  options = Options { trend: each(Trend.mean, Trend.line) }
+  expect welch.coherence(faint, faint, 1000.0, 1.0, options).values.all(value => value is not none)
+}
+
+expect welch.coherence(plain.noise(40, 1), plain.noise(41, 2), 8.0, 1.0) fails :different_sizes(
+  40,
+  41,
+)
+
+expect welch.coherence(
+  plain.noise(40, 1),
+  plain.tone(40, 1e160, 1.0, 8.0),
+  8.0,
+  1.0,
+) fails :overflow
+
+test "any floats give coherences from 0 to 1, or a refusal" (pairs: List<(F64, F64)>) {
+  (first, second) = (pairs.map(pair => pair.0), pairs.map(pair => pair.1))
+  result = welch.coherence(first, second, 4.0, 1.0) catch _ { return }
+  expect result.values.all(value => value is none or (value is some(found) and 0.0 <= found <= 1.0))
+}
