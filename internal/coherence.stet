@@ -2,9 +2,11 @@
 
 import ./analyzer { Analyzer }
 import ./complex
+import ./confidence
 import ./layout { Layout, choose }
 import ./options { Options }
 import ./problem { Problem }
+import ./scatter { Model }
 import ./segments { Segment }
 
 pub type Coherence {
@@ -83,4 +85,18 @@ fn ratio(cross: F64, first: Tally, second: Tally) -> F64? {
   // Dividing twice avoids a product that could overflow. Only rounding can take this above 1.
   magnitude = cross / first.power.sqrt() / second.power.sqrt()
   min(magnitude * magnitude, 1.0)
+}
+
+// The coherence that unrelated noisy channels stay below with a probability of about `level`, at
+// any one frequency. It's high when the segments are few or overlap heavily. It doesn't apply to
+// the two frequencies at each end of the spectrum, where chance reaches higher.
+pub fn Coherence.chance_threshold(self, level: F64 = 0.95) -> F64 fails Problem {
+  confidence.check_level(level)
+  scatter = Model(@layout, @options, @segments).scatter(@values.size / 2)
+    else panic("removing a trend can only empty the bin at 0")
+
+  // With n independent segments, chance exceeds c with a probability of (1 - c)^(n - 1).
+  independent = scatter.freedom / 2.0
+  if independent <= 1.0 { return 1.0 }
+  -((-level).log1p() / (independent - 1.0)).expm1()
 }

@@ -105,3 +105,43 @@ test "any floats give coherences from 0 to 1, or a refusal" (pairs: List<(F64, F
   result = welch.coherence(first, second, 4.0, 1.0) catch _ { return }
   expect result.values.all(value => value is none or (value is some(found) and 0.0 <= found <= 1.0))
 }
+
+test "eleven separate segments give the textbook's chance threshold" {
+  (first, second) = (plain.noise(1100, 1), plain.noise(1100, 2))
+  result = welch.coherence(first, second, 100.0, 1.0, Options { overlap: 0.0 })
+  expect result.chance_threshold().is_near(1.0 - 0.05.pow(0.1), 1e-6)
+  expect result.chance_threshold(95.0) fails :bad_level(_)
+}
+
+// The fraction of frequencies at which unrelated noise passes the 95% threshold.
+fn false_alarms(size: Size, overlap: F64) -> F64 {
+  var alarms = 0, tries = 0
+  for seed in 0..100 {
+    (first, second) = (plain.noise(size, u64(seed)), plain.noise(size, u64(seed + 100)))
+    result = welch.coherence(first, second, 200.0, 1.0, Options { overlap })
+    threshold = result.chance_threshold()
+    inner = result.values[2..result.values.size - 2]
+    alarms += inner.count(value => value is some(found) and found > threshold)
+    tries += inner.size
+  }
+
+  F64(alarms) / F64(tries)
+}
+
+test "unrelated channels pass the 95% threshold 5% of the time" {
+  expect false_alarms(each(400, 2000), each(0.0, 0.5)).is_near(0.05, 0.01)
+}
+
+test "segments that are nearly the same one don't pass for evidence" {
+  expect false_alarms(each(202, 220, 400), 0.99) <= 0.06
+  expect false_alarms(each(260, 2000), 0.75) <= 0.06
+}
+
+test "every coherence has a threshold from 0 to 1" (case: Case) {
+  samples = case.samples()
+  result = welch.coherence(samples, samples, rate, case.resolution(), case.options()) catch _ {
+    return
+  }
+
+  expect 0.0 < result.chance_threshold() <= 1.0
+}
