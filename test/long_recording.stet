@@ -1,0 +1,45 @@
+// Runs a minute of audio through the package, with short, long and prime-length segments.
+
+import math { tau }
+import random
+import welch
+
+const rate = 48_000.0
+const sample_count = 2_880_000
+
+type Mismatch { what: Text, length: Int }
+
+fn verify(is_right: Bool, what: Str, length: Int) {
+  if not is_right { fail Mismatch { what, length } }
+}
+
+// A 1 kHz tone with a power of 2, in noise with a power of 1, on a large offset.
+fn recording(seed: u64) -> List<F64> {
+  var rng = random.new(seed), samples = List<F64>()
+  for at in 0..sample_count {
+    samples.push(1e6 + 2.0 * (tau * F64(at) / 48.0).sin() + rng.normal())
+  }
+
+  samples
+}
+
+fn main() {
+  var first = recording(1)
+  first[100] = F64.nan()
+  second = recording(2)
+
+  for length in [960, 48_000, 100_003] {
+    resolution = rate / F64(length)
+    spectrum = welch.spectrum(first, rate, resolution)
+    verify(spectrum.segments.count(segment => not segment.is_used()) == 1, "skipped", length)
+    verify(spectrum.total_power.is_near(3.0, 0.01), "total power", length)
+    verify(spectrum.band_power(800.0, 1200.0).is_near(2.0 + 1.0 / 60.0, 0.01), "tone", length)
+
+    band = spectrum.confidence_band()
+    hits = band.count(interval => interval.low <= 2.0 / rate <= interval.high)
+    verify((F64(hits) / F64(band.size)).is_near(0.95, 0.03), "confidence band", length)
+
+    coherence = welch.coherence(first, second, rate, resolution)
+    verify(coherence.values[length / 48] is some(value) and value > 0.99, "coherence", length)
+  }
+}
