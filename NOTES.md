@@ -13,3 +13,14 @@
 5. A 95% confidence band holds the true density of steady noise about 95% of the time, even when segments overlap or are skipped.
 6. Neighboring frequency bands add up: no power is counted twice or lost between them.
 7. I never get a NaN or an overflowed number as my power or coherence. I get a refusal that says why.
+
+## Other rules that a user would notice
+- A segment has at least 3 samples, so a resolution of half the rate or more is refused.
+- The overlap is rounded down to a whole number of samples.
+- Segments stay on a fixed grid from the first sample. They aren't moved to fit between gaps.
+- A band that reaches below 0 or above half the rate is refused, and not trimmed.
+- A band that ends partway through a frequency's bin gets that fraction of its power.
+- Channels of different sizes are refused.
+- For coherence, power that's no more than the samples' rounding error counts as no power.
+- With a rectangular taper, removing the trend empties frequency 0. Its confidence interval then runs from 0 to infinity, and its coherence is none.
+- Samples above about 1e150 can be refused as an overflow. Below about 1e-150, power rounds toward 0 and coherence is none.
