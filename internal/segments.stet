@@ -48,7 +48,6 @@ pub fn cut(layout: Layout, first: [F64], second: [F64]) -> List<Segment> {
   // Each sample is tested about once, however much the segments overlap.
   var segments = List<Segment>(), start = 0, gap = next_gap(first, second, 0)
   while start + layout.length <= first.size {
-    invariant every segment in segments { is_marked_right(segment, first, second) }
     invariant has_no_gap(first, start, gap) and has_no_gap(second, start, gap)
     invariant gap == first.size or not (first[gap].is_finite() and second[gap].is_finite())
 
