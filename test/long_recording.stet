@@ -7,7 +7,7 @@ import welch
 const rate = 48_000.0
 const sample_count = 2_880_000
 
-type Mismatch { what: Text, length: Int }
+data Mismatch { what: Text, length: Int }
 
 fn verify(is_right: Bool, what: Str, length: Int) {
   if not is_right { fail Mismatch { what, length } }
