@@ -73,13 +73,37 @@ test "channels that are silent in all but one segment don't look perfect" {
   expect result.values.all(value => value is none)
 }
 
+// Four segments of 8 samples, of which the first `live` are noise and the rest are silent.
+fn fading(live: Int, seed: u64) -> List<F64> {
+  plain.noise(8 * live, seed) + List.filled(8 * (4 - live), 0.0)
+}
+
+test "each channel needs power in two segments, whatever the other has" {
+  (first_live, second_live) = (each(0..=4), each(0..=4))
+  (first, second) = (fading(first_live, 1), fading(second_live, 2))
+  result = welch.coherence(first, second, 8.0, 1.0, Options { overlap: 0.0 })
+  expect result.values.count(value => value is not none)
+    == if first_live >= 2 and second_live >= 2 { 5 } else { 0 }
+}
+
+test "the segments that have power are counted for each frequency" {
+  // This has 1 Hz in all four segments, and 3 Hz in only the first.
+  burst = plain.tone(8, 1.0, 3.0, 8.0) + List.filled(24, 0.0)
+  cycle = plain.tone(8, 1.0, 1.0, 8.0)
+  (tones, noise) = (plain.mix(cycle + cycle + cycle + cycle, burst), plain.noise(32, 1))
+  (first, second) = each((tones, noise), (noise, tones))
+  options = Options { overlap: 0.0, trend: :keep, taper: :rectangular }
+  expect welch.coherence(first, second, 8.0, 1.0, options).values.map(value => value is not none)
+    == [false, true, false, false, false]
+}
+
 test "a channel that's stuck or only drifts has no coherence, even with itself" {
   slope = each(0.0, 0.1)
   options = Options { taper: each(Taper.all) }
   dead = List.filled_by(3000, at => 0.7 + slope * F64(at))
-  expect welch.coherence(dead, dead, 1000.0, 1.0, options).values.all(value => value is none)
-  expect welch.coherence(plain.noise(3000, 1), dead, 1000.0, 1.0, options).values
-    .all(value => value is none)
+  noise = plain.noise(3000, 1)
+  (first, second) = each((dead, dead), (noise, dead), (dead, noise))
+  expect welch.coherence(first, second, 1000.0, 1.0, options).values.all(value => value is none)
 }
 
 test "a faint signal on a large offset isn't mistaken for rounding" {
@@ -93,12 +117,11 @@ expect welch.coherence(plain.noise(40, 1), plain.noise(41, 2), 8.0, 1.0) fails :
   41,
 )
 
-expect welch.coherence(
-  plain.noise(40, 1),
-  plain.tone(40, 1e160, 1.0, 8.0),
-  8.0,
-  1.0,
-) fails :overflow
+test "power that overflows in either channel is refused" {
+  (quiet, loud) = (plain.noise(40, 1), plain.tone(40, 1e160, 1.0, 8.0))
+  expect welch.coherence(quiet, loud, 8.0, 1.0) fails :overflow
+  expect welch.coherence(loud, quiet, 8.0, 1.0) fails :overflow
+}
 
 test "any floats give coherences from 0 to 1, or a refusal" (pairs: List<(F64, F64)>) {
   (first, second) = (pairs.map(pair => pair.0), pairs.map(pair => pair.1))

@@ -77,6 +77,14 @@ test "a power or a density that overflows is refused" {
   expect welch.spectrum(plain.tone(64, 1e10, 3.0, 16.0), 16e-300, 1e-300) fails :overflow
 }
 
+test "a total that overflows is refused, though each frequency's power fits" {
+  // One spike spreads its power evenly, so no frequency has more than an eighth of the total.
+  options = Options { trend: :keep, taper: :rectangular }
+  silence = List.filled(15, 0.0)
+  expect welch.spectrum(silence + [4e154], 16.0, 1.0, options).total_power.is_near(1e308, 1e295)
+  expect welch.spectrum(silence + [8e154], 16.0, 1.0, options) fails :overflow
+}
+
 expect welch.spectrum([], 8.0, 1.0) fails :too_few_samples(_)
 expect welch.spectrum(List.filled(99, F64.nan()), 8.0, 1.0) fails :no_complete_segment
 
