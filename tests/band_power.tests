@@ -1,6 +1,6 @@
 import welch { Options }
 import ../internal/plain
-import ./cases { Case, rate }
+import ./cases { Choices }
 
 test "each of two tones is found in its own band, though neither is on a bin" {
   samples = plain.mix(plain.tone(8000, 2.0, 50.3, 1000.0), plain.tone(8000, 0.1, 120.5, 1000.0))
@@ -22,17 +22,19 @@ test "a band that covers part of a bin gets that part of its power" {
   expect spectrum.band_power(1.0, 1.0) == 0.0
 }
 
-test "bands that meet add up to the total power" (case: Case, cuts: List<u8>) {
+test "bands that meet add up to the total power" (choices: Choices, cuts: List<u8>) {
+  case = choices.short_case()
   spectrum = welch.spectrum(
     case.samples(),
-    rate,
+    case.rate,
     case.resolution(),
-    case.options(),
+    case.options,
   ) catch :no_complete_segment {
     return
   }
 
-  edges = [0.0] + cuts.sorted().map(cut => F64(cut) / 255.0 * rate / 2.0) + [rate / 2.0]
+  half_rate = case.rate / 2.0
+  edges = [0.0] + cuts.sorted().map(cut => F64(cut) / 255.0 * half_rate) + [half_rate]
   var total = 0.0
   for at in 1..edges.size {
     power = spectrum.band_power(edges[at - 1], edges[at])

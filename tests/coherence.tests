@@ -1,7 +1,7 @@
 import math
 import welch { Options, Taper, Trend }
 import ../internal/plain
-import ./cases { Case, rate }
+import ./cases { Case, Choices, real_cases }
 
 // The coherence in one bin, from its definition, for segments that are already tapered.
 fn plain_coherence(first: [List<F64>], second: [List<F64>], bin: Int) -> F64 {
@@ -17,13 +17,19 @@ fn plain_coherence(first: [List<F64>], second: [List<F64>], bin: Int) -> F64 {
   (re * re + im * im) / (xx * yy)
 }
 
-test "coherence matches a plain version" (case: Case, second_gap: u8?) {
+fn compare_with_plain(case: Case, second_gap: u8?) {
   first = case.samples()
   var second = plain.noise(first.size, case.seed +% 1)
   if second_gap is some(gap) { second[Int(gap) % second.size] = F64.infinity() }
 
-  starts = plain.complete_starts(plain.mix(first, second), case.length, case.options().overlap)
-  result = welch.coherence(first, second, rate, case.resolution(), case.options()) catch problem {
+  starts = plain.complete_starts(plain.mix(first, second), case.length, case.options.overlap)
+  result = welch.coherence(
+    first,
+    second,
+    case.rate,
+    case.resolution(),
+    case.options,
+  ) catch problem {
     expect (starts.size, problem) is (0, :no_complete_segment) | (1, :single_segment)
     return
   }
@@ -32,15 +38,29 @@ test "coherence matches a plain version" (case: Case, second_gap: u8?) {
   expect result.values.size == case.length / 2 + 1
 
   (x, y) = (case.tapered(first, starts), case.tapered(second, starts))
-  for bin, value in result.values {
+  for bin in case.bins() {
+    value = result.values[bin]
+    expect result.frequencies[bin].is_near(F64(bin) * case.resolution(), 4e-15 * case.rate)
+
     // With no taper, removing the mean leaves nothing at frequency 0.
-    if bin == 0 and case.taper is :rectangular and case.trend is not :keep {
+    if bin == 0 and case.options.taper is :rectangular and case.options.trend is not :keep {
       expect value is none
     } else {
       expect value is some(found) and found.is_near(plain_coherence(x, y, bin), 1e-9)
     }
   }
 }
+
+test "coherence matches a plain version" (choices: Choices, second_gap: u8?) {
+  compare_with_plain(choices.short_case(), second_gap)
+}
+
+test "it matches for long segments" (choices: Choices, second_gap: u8?) {
+  set_time_limit(120s)
+  compare_with_plain(choices.long_case(), second_gap)
+}
+
+test "it matches at real sizes and rates" { compare_with_plain(each(real_cases), none) }
 
 test "a scaled copy is perfectly coherent, in any units" {
   first = plain.noise(200, 1).map(sample => sample * 1e100)
@@ -160,9 +180,10 @@ test "segments that are nearly the same one don't pass for evidence" {
   expect false_alarms(each(260, 2000), 0.75) <= 0.06
 }
 
-test "every coherence has a threshold from 0 to 1" (case: Case) {
+test "every coherence has a threshold from 0 to 1" (choices: Choices) {
+  case = choices.short_case()
   samples = case.samples()
-  result = welch.coherence(samples, samples, rate, case.resolution(), case.options()) catch _ {
+  result = welch.coherence(samples, samples, case.rate, case.resolution(), case.options) catch _ {
     return
   }
 

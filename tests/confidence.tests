@@ -1,6 +1,6 @@
 import welch { Options }
 import ../internal/plain
-import ./cases { Case, rate }
+import ./cases { Choices }
 
 const trials = 1000
 
@@ -48,12 +48,13 @@ test "nothing is known about a frequency that the trend's removal empties" {
   expect interval.low == 0.0 and interval.high == F64.infinity()
 }
 
-test "a band at a higher level contains one at a lower level" (case: Case) {
+test "a band at a higher level contains one at a lower level" (choices: Choices) {
+  case = choices.short_case()
   spectrum = welch.spectrum(
     case.samples(),
-    rate,
+    case.rate,
     case.resolution(),
-    case.options(),
+    case.options,
   ) catch :no_complete_segment {
     return
   }

@@ -1,46 +1,58 @@
 import math
 import welch { Options, Taper }
 import ../internal/plain
-import ./cases { Case, rate }
+import ./cases { Case, Choices, real_cases }
 
-test "the density and the total power match a plain version" (case: Case) {
+fn compare_with_plain(case: Case) {
   samples = case.samples()
-  starts = plain.complete_starts(samples, case.length, case.options().overlap)
+  starts = plain.complete_starts(samples, case.length, case.options.overlap)
   if starts.is_empty() {
     expect welch.spectrum(
       samples,
-      rate,
+      case.rate,
       case.resolution(),
-      case.options(),
+      case.options,
     ) fails :no_complete_segment
     return
   }
 
-  spectrum = welch.spectrum(samples, rate, case.resolution(), case.options())
+  spectrum = welch.spectrum(samples, case.rate, case.resolution(), case.options)
   expect spectrum.segments.filter(segment => segment.is_used()).map(used => Int(used.start))
     == starts
 
   tapered = case.tapered(samples, starts)
-  divisor = F64(starts.size) * plain.energy(plain.weights(case.taper.name, case.length))
+  divisor = F64(starts.size) * plain.energy(plain.weights(case.options.taper.name, case.length))
   mean_energy = math.sum_of(tapered, segment => plain.energy(segment)) / divisor
   tolerance = 1e-12 * (mean_energy + mean_energy.sqrt())
   expect spectrum.total_power.is_near(mean_energy, tolerance)
 
-  // Fold the negative frequencies onto the positive ones.
-  var expected = List.filled(case.length / 2 + 1, 0.0)
-  for segment in tapered {
-    for bin in 0..case.length {
-      (re, im) = plain.fourier(segment, bin)
-      expected[min(bin, case.length - bin)] += (re * re + im * im) / (divisor * rate)
+  expect spectrum.density.size == case.length / 2 + 1
+  expect spectrum.frequencies.size == spectrum.density.size
+  for bin in case.bins() {
+    // Fold the negative frequency onto the positive one.
+    var expected = 0.0
+    for side in Set.of([bin, (case.length - bin) % case.length]) {
+      for segment in tapered {
+        (re, im) = plain.fourier(segment, side)
+        expected += (re * re + im * im) / (divisor * case.rate)
+      }
     }
-  }
 
-  expect spectrum.density.size == expected.size
-  for bin, density in spectrum.density {
-    expect density.is_near(expected[bin], tolerance / case.resolution())
-    expect spectrum.frequencies[bin].is_near(F64(bin) * case.resolution(), 1e-12)
+    expect spectrum.density[bin].is_near(expected, tolerance / case.resolution())
+    expect spectrum.frequencies[bin].is_near(F64(bin) * case.resolution(), 4e-15 * case.rate)
   }
 }
+
+test "the density and the total power match a plain version" (choices: Choices) {
+  compare_with_plain(choices.short_case())
+}
+
+test "they match it for long segments" (choices: Choices) {
+  set_time_limit(120s)
+  compare_with_plain(choices.long_case())
+}
+
+test "they match it at real sizes and rates" { compare_with_plain(each(real_cases)) }
 
 test "a sine of amplitude 3 peaks at its frequency, and has a power of 4.5 under any taper" {
   options = Options { taper: each(Taper.all), trend: :mean }
