@@ -81,3 +81,27 @@ pub fn energy(samples: [F64]) -> F64 {
   for sample in samples { total += sample * sample }
   total
 }
+
+// The mean and the variance of one bin's power, added up over the segments at `starts`, for white
+// noise with a variance of 1. `responses[t]` is that bin of a segment that has only a 1 at t.
+pub fn power_moments(responses: [(F64, F64)], starts: [Int]) -> (F64, F64) {
+  var mean = 0.0, variance = 0.0
+  for first in starts {
+    for second in starts {
+      // These are the covariances of the two segments' real and imaginary parts.
+      var re_re = 0.0, re_im = 0.0, im_re = 0.0, im_im = 0.0
+      for at in max(first, second)..min(first, second) + responses.size {
+        (a, b) = (responses[at - first], responses[at - second])
+        re_re += a.0 * b.0
+        re_im += a.0 * b.1
+        im_re += a.1 * b.0
+        im_im += a.1 * b.1
+      }
+
+      if first == second { mean += re_re + im_im }
+      variance += 2.0 * energy([re_re, re_im, im_re, im_im])
+    }
+  }
+
+  (mean, variance)
+}

@@ -1,6 +1,7 @@
-import welch { Options }
+import welch { Options, Taper, Trend }
+import ../internal/chi_squared
 import ../internal/plain
-import ./cases { Choices }
+import ./cases { Case, Choices }
 
 const trials = 1000
 
@@ -40,6 +41,57 @@ test "five separate segments get the tables' limits for 10 degrees of freedom" {
   interval = spectrum.confidence_band()[bin]
   expect (interval.low / spectrum.density[bin]).is_near(10.0 / 20.483, 1e-4)
   expect (interval.high / spectrum.density[bin]).is_near(10.0 / 3.247, 1e-4)
+}
+
+// Works out each bin's limits from what a spike at each sample does to it. That shares only the
+// chi-squared distribution with the package, which has a reference of its own.
+fn compare_with_plain(case: Case) {
+  samples = case.samples()
+  starts = plain.complete_starts(samples, case.length, case.options.overlap)
+  if starts.is_empty() { return }
+
+  spectrum = welch.spectrum(samples, case.rate, case.resolution(), case.options)
+  band = spectrum.confidence_band(0.95)
+  weights = plain.weights(case.options.taper.name, case.length)
+  spikes = List.filled_by(case.length, at => {
+    spike = List.filled_by(case.length, t => if t == at { 1.0 } else { 0.0 })
+    plain.tapered(spike, case.options.trend.name, weights)
+  })
+
+  for bin in case.bins() {
+    if bin == 0 and case.options.taper is :rectangular and case.options.trend is not :keep {
+      expect band[bin].low == 0.0 and band[bin].high == F64.infinity()
+      continue
+    }
+
+    (mean, variance) = plain.power_moments(spikes.map(spike => plain.fourier(spike, bin)), starts)
+    freedom = 2.0 * mean * mean / variance
+    unbiased = spectrum.density[bin] * F64(starts.size) * plain.energy(weights) / mean
+    (least, most) = chi_squared.limits(freedom, 0.025)
+    (low, high) = (unbiased * freedom / most, unbiased * freedom / least)
+
+    // Away from the ends, the bins share one answer.
+    tolerance = if bin < 12 or bin >= band.size - 12 { 1e-9 } else { 0.003 }
+    expect band[bin].low.is_near(low, tolerance * low)
+    expect band[bin].high.is_near(high, tolerance * high)
+  }
+}
+
+test "a band's limits match a plain version" (choices: Choices) {
+  set_time_limit(120s)
+  compare_with_plain(choices.short_case())
+}
+
+test "they match it where the middle bins share an answer, with every taper and trend" {
+  set_time_limit(120s)
+  options = Options { overlap: each(0.5, 0.9), trend: each(Trend.all), taper: each(Taper.all) }
+  compare_with_plain(Case { rate: 50.0, length: each(75, 128), size: 400, options, gaps: [150] })
+}
+
+test "they match it at a real size" {
+  set_time_limit(120s)
+  options = Options { taper: each(Taper.hann, Taper.rectangular) }
+  compare_with_plain(Case { rate: 48_000.0, length: 600, size: 3000, options, gaps: [1000] })
 }
 
 test "nothing is known about a frequency that the trend's removal empties" {
