@@ -12,7 +12,7 @@
 4. Coherence from a single segment is refused.
 5. A 95% confidence band holds the true density of steady noise about 95% of the time, even when segments overlap or are skipped.
 6. Neighboring frequency bands add up: no power is counted twice or lost between them.
-7. I never get a NaN or an overflowed number as my power or coherence. I get a refusal that says why.
+7. I never get a NaN or an overflowed number as my power, confidence limit or coherence. I get a refusal that says why.
 
 ## Other rules that a user would notice
 - A segment has at least 3 samples, so a resolution of half the rate or more is refused.

@@ -20,10 +20,15 @@ pub fn band(density: [F64], model: Model, level: F64) -> List<Interval> {
   List.filled_by(density.size, bin => {
     is_near_edge = bin < edge_bins or bin >= density.size - edge_bins
     match if is_near_edge { multipliers(model, bin, level) } else { middle } {
-      some((low, high)) => Interval { low: density[bin] * low, high: density[bin] * high }
+      some((low, high)) => finite_interval(density[bin] * low, density[bin] * high)
       none => Interval { low: 0.0, high: F64.infinity() }
     }
   })
+}
+
+fn finite_interval(low: F64, high: F64) -> Interval {
+  if not (low.is_finite() and high.is_finite()) { fail Problem.overflow }
+  Interval { low, high }
 }
 
 // What a bin's density is multiplied by to get the ends of its interval. Returns none if removing

@@ -66,17 +66,20 @@ pub fn Spectrum.band_power(self, low: F64, high: F64) -> F64 fails Problem {
   half_rate = @layout.rate / 2.0
   if not (0.0 <= low <= high <= half_rate) { fail Problem.bad_band(low, high, half_rate) }
 
-  // These are measured in bins.
-  length = F64(@layout.length)
-  (from, to) = (low / @layout.rate * length, high / @layout.rate * length)
+  // These are measured in bins. Dividing by `half_rate` keeps them within `top`, however it
+  // rounded.
+  top = F64(@layout.length) / 2.0
+  (from, to) = (low / half_rate * top, high / half_rate * top)
 
   var total = 0.0
   for bin in nearest_bin(from)..min(nearest_bin(to) + 1, @powers.size) {
     // A bin at 0 or at half the rate is only half as wide as the others.
-    (left, right) = (max(F64(bin) - 0.5, 0.0), min(F64(bin) + 0.5, length / 2.0))
+    (left, right) = (max(F64(bin) - 0.5, 0.0), min(F64(bin) + 0.5, top))
     total += @powers[bin] * ((min(right, to) - max(left, from)) / (right - left))
   }
 
+  // These were added in another order than `total_power` was, so they can round higher.
+  if not total.is_finite() { fail Problem.overflow }
   total
 }
 

@@ -50,3 +50,17 @@ test "a band that's backward, or outside the spectrum, is refused" {
   (low, high) = each((2.0, 1.0), (-1.0, 1.0), (1.0, 5.1), (F64.nan(), 1.0), (1.0, F64.nan()))
   expect spectrum.band_power(low, high) fails :bad_band(_, _, _)
 }
+
+test "a band whose power rounds past the largest float is refused" {
+  options = Options { trend: :keep, taper: :rectangular }
+  spectrum = welch.spectrum([8.044684757965557e154] + List.filled(35, 0.0), 36.0, 1.0, options)
+  expect spectrum.band_power(0.0, 9.0) succeeds
+  expect spectrum.band_power(0.0, 18.0) fails :overflow
+}
+
+test "a rate that's too small to halve exactly gives no negative power" {
+  // The rate is 7 times the smallest float, so half of it rounds up to 4 times that.
+  spectrum = welch.spectrum([1e-10, -1e-10, 1e-10, -1e-10], 3.5e-323, 1e-323)
+  expect spectrum.band_power(2e-323, 2e-323) == 0.0
+  expect (spectrum.band_power(0.0, 2e-323) / spectrum.total_power).is_near(1.0, 1e-15)
+}

@@ -123,3 +123,9 @@ test "a level that isn't between 0 and 1 is refused" {
   spectrum = welch.spectrum(plain.noise(20, 1), 10.0, 1.0)
   expect spectrum.confidence_band(each(0.0, 1.0, 95.0, F64.nan())) fails :bad_level(_)
 }
+
+test "a limit that overflows is refused, though the density fits" {
+  spectrum = welch.spectrum([1e153, -1e153, 1e153, -1e153], 4.0, 1.0)
+  expect spectrum.confidence_band(0.5) succeeds
+  expect spectrum.confidence_band(0.99) fails :overflow
+}
