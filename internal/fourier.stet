@@ -1,5 +1,7 @@
 // The Fourier transform of real samples, of any length.
 
+must not panic
+
 import ./bluestein { Bluestein }
 import ./complex { Complex }
 import ./mixed_radix { MixedRadix }
@@ -8,10 +10,23 @@ type Method = mixed_radix(MixedRadix) | bluestein(Bluestein)
 
 // The tables and the working space for one length. An even number of samples is packed in pairs
 // into half as many complex values, which halves the work.
-pub type Fourier { length: Size, method: Method, values: List<Complex>, twiddles: List<Complex> }
+pub type Fourier {
+  pub readonly length: Size,
+  method: Method,
+  values: List<Complex>,
+  twiddles: List<Complex>,
+}
+  claim @length >= 1 and @method.length() == @values.size
+  claim if @length % 2 == 0 {
+    @values.size == @twiddles.size == @length / 2
+  } else {
+    @values.size == @length
+  }
 
 pub fn Fourier.new(length: Size) -> Fourier {
   require length >= 1
+
+  claim result.length == length
 
   is_packed = length % 2 == 0
   size = if is_packed { length / 2 } else { length }
@@ -42,7 +57,18 @@ pub fn Fourier.transform(edit self, samples: [F64], edit bins: [Complex]) {
   }
 }
 
+fn Method.length(self) -> Size {
+  match self {
+    :mixed_radix(plan) => plan.length()
+    :bluestein(plan) => plan.length()
+  }
+}
+
 fn Method.transform(edit self, edit values: List<Complex>) {
+  require values.size == @length()
+
+  claim values.size == @length() == old @length()
+
   match edit self {
     :mixed_radix(plan) => plan.transform(edit values)
     :bluestein(plan) => plan.transform(edit values)

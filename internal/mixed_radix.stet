@@ -14,14 +14,39 @@ table Radix | size: Size {
 }
 
 pub type MixedRadix { passes: List<Radix>, roots: List<Complex>, scratch: List<Complex> }
+  where scratch.size == roots.size
+  claim product(@passes) == @roots.size
+
+// The length that these passes transform.
+spec fn product(passes: [Radix]) -> Int {
+  claim result >= 1
+
+  last = passes.last() else return 1
+  product(passes[..passes.size - 1]) * last.size
+}
+
+pub fn MixedRadix.length(self) -> Size { @roots.size }
+
+// Says that `length` is a power of two times a number up to 8.
+pub spec fn is_padded(length: Int) -> Bool {
+  length <= 8 or (length % 2 == 0 and is_padded(length / 2))
+}
 
 // Returns none if the length has a larger prime factor.
 pub fn MixedRadix.of(length: Size) -> MixedRadix? {
   require length >= 1
 
+  claim if result is some(plan) { plan.length() == length }
+  claim if is_padded(length) { result is not none }
+
   var passes = List<Radix>(), rest = length
-  for radix in Radix.all {
+  for done, radix in Radix.all {
+    invariant rest >= 1 and product(passes) * rest == length
+    invariant if is_padded(length) { can_finish(rest, done) }
+
     while rest > 1 and rest % radix.size == 0 {
+      invariant rest >= 1 and product(passes) * rest == length
+      invariant if is_padded(length) { can_finish(rest, done) }
       decreases rest
 
       passes.push(radix)
@@ -34,12 +59,29 @@ pub fn MixedRadix.of(length: Size) -> MixedRadix? {
   MixedRadix { passes, roots, scratch: List.filled(length, complex.zero) }
 }
 
+// What can be left of a padded length, once the first `done` radixes have been divided out.
+spec fn can_finish(rest: Int, done: Int) -> Bool {
+  match done {
+    0 | 1 => is_padded(rest)
+    2 => rest is 1 | 3 | 5 | 7
+    3 => rest is 1 | 5 | 7
+    4 => rest is 1 | 7
+    else => rest == 1
+  }
+}
+
 // Replaces `values` with their discrete Fourier transform.
 pub fn MixedRadix.transform(edit self, edit values: List<Complex>) {
-  require values.size == @roots.size
+  require values.size == @length()
+
+  claim values.size == @length() == old @length()
 
   var stride: Size = 1
-  for radix in @passes {
+  for at, radix in @passes {
+    invariant stride == product(@passes[..at])
+    invariant values.size == @roots.size
+
+    proof product_grows(@passes, at + 1)
     match radix {
       :two => pass<2>(values, edit @scratch, @roots, stride, butterfly_of_2)
       :four => pass<4>(values, edit @scratch, @roots, stride, butterfly_of_4)
@@ -53,6 +95,11 @@ pub fn MixedRadix.transform(edit self, edit values: List<Complex>) {
   }
 }
 
+proof fn product_grows(passes: [Radix], count: Int) {
+  require 0 <= count <= passes.size
+  claim product(passes[..count]) <= product(passes)
+}
+
 // Splits each of `stride` interleaved transforms into n shorter ones. A butterfly is a transform
 // of n values.
 inline fn pass<n>(
@@ -62,9 +109,12 @@ inline fn pass<n>(
   stride: Size,
   butterfly: fn([Complex; n]) -> [Complex; n],
 ) {
+  require to.size == from.size, roots.size == from.size, stride >= 1
+
   part = from.size / n
   for group in 0..part / stride {
     offset = group * stride
+    prove offset + stride <= part
     var twiddles = [complex.zero; n]
     for k in 1..n { twiddles[k] = roots[k * offset] }
 
@@ -91,6 +141,8 @@ inline fn butterfly_of_4(x: [Complex; 4]) -> [Complex; 4] {
 }
 
 fn odd_pass<n>(from: [Complex], edit to: [Complex], roots: [Complex], stride: Size) {
+  require from.size >= 1, to.size == from.size, roots.size == from.size, stride >= 1
+
   var circle = [complex.zero; n]
   for k in 0..n { circle[k] = roots[k * (roots.size / n)] }
   pass<n>(from, edit to, roots, stride, x => odd_butterfly<n>(x, circle))
