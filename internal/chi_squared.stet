@@ -1,11 +1,17 @@
 // The chi-squared distribution, which an average of noisy spectra follows. It's a gamma
 // distribution whose shape is half the degrees of freedom, stretched by 2.
 
+import ./problem { Problem }
+
 const tolerance = 1e-15
 
 // The two values that leave a probability of `tail` below the first, and `tail` above the second.
 pub fn limits(freedom: F64, tail: F64) -> (F64, F64) {
-  require freedom.is_finite(), freedom > 0.0, 1e-20 <= tail <= 0.5
+  require 1e-20 <= tail <= 0.5
+
+  claim terminates
+
+  if not (freedom.is_finite() and freedom > 0.0) { fail Problem.no_convergence }
 
   // By Chernoff's bound, the probability of a value above `top` is under 1e-43.
   shape = freedom / 2.0
@@ -19,7 +25,7 @@ pub fn limits(freedom: F64, tail: F64) -> (F64, F64) {
 
 // Finds the least float above 0 that passes a test, given that all from there up to `top` do.
 // Positive floats are in the same order as their bits, so this takes at most 63 steps.
-fn first_where(top: F64, passes: fn(F64) -> Bool) -> F64 {
+fn first_where(top: F64, passes: fn(F64) -> Bool fails Problem) -> F64 {
   var low: u64 = 0, high = top.bits()
   while high - low > 1 {
     middle = low + (high - low) / 2
@@ -44,23 +50,29 @@ fn tails(shape: F64, x: F64) -> Tails {
   }
 }
 
+// The series and the fraction are slowest where x is near `shape`, and there they settle within
+// about 100 + 9√shape terms. This leaves room to spare, and stops one that rounding keeps
+// unsettled.
+fn most_terms(shape: F64) -> Int { (1000.0 + 20.0 * shape.sqrt()).to_int_clamped() }
+
 // The power series of the lower incomplete gamma function. Its terms shrink if x < shape + 1.
 fn lower_series(shape: F64, x: F64) -> F64 {
   var term = 1.0 / shape, total = term, divisor = shape
-  while term > total * tolerance {
+  for _ in 0..most_terms(shape) {
     divisor += 1.0
     term *= x / divisor
     total += term
+    if term <= total * tolerance { return total }
   }
 
-  total
+  fail Problem.no_convergence
 }
 
 // The continued fraction of the upper incomplete gamma function, evaluated by Lentz's method.
 fn upper_fraction(shape: F64, x: F64) -> F64 {
   var b = x + 1.0 - shape, c = F64.infinity(), d = 1.0 / b
-  var value = d, depth = 0.0, change = F64.infinity()
-  while (change - 1.0).abs() > tolerance {
+  var value = d, depth = 0.0
+  for _ in 0..most_terms(shape) {
     depth += 1.0
     a = depth * (shape - depth)
     b += 2.0
@@ -68,7 +80,8 @@ fn upper_fraction(shape: F64, x: F64) -> F64 {
     d = 1.0 / (b + a * d)
     change = c * d
     value *= change
+    if (change - 1.0).abs() <= tolerance { return value }
   }
 
-  value
+  fail Problem.no_convergence
 }

@@ -28,3 +28,16 @@ test "the limits are in order even where they meet" {
   (low, high) = limits(F64(each(10..100)) / 10.0, 0.5)
   expect low <= high
 }
+
+test "the limits converge for one segment or a billion, and for any tail" {
+  set_time_limit(120s)
+  freedom = 1.7.powi(each(0..=41))
+  (low, high) = limits(freedom, each(5e-17, 0.025, 0.5))
+  expect 0.0 < low <= high < freedom + 13.0 * freedom.sqrt() + 80.0
+}
+
+test "a sum that can't converge is refused" {
+  expect limits(each(0.0, -1.0, F64.nan(), F64.infinity()), 0.025) fails :no_convergence
+  expect lower_series(2.0, F64.nan()) fails :no_convergence
+  expect upper_fraction(2.0, F64.nan()) fails :no_convergence
+}
