@@ -6,6 +6,10 @@
 
 pub module
 
+// Every call ends with an answer or a Problem. These cover the modules in internal/ too.
+must not panic
+must terminate
+
 import ./internal/coherence as coherences
 import ./internal/confidence
 import ./internal/layout

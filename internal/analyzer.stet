@@ -15,8 +15,16 @@ pub type Analyzer {
   tapered: List<F64>,
   pub readonly bins: List<Complex>,  // The spectrum of the segment that was analyzed last.
 }
+  claim @length() >= 2 and @bins.size == @length() / 2 + 1
+  claim @tapered.size == @fourier.length == @length()
+
+pub fn Analyzer.length(self) -> Size { @weights.size }
 
 pub fn Analyzer.new(length: Size, options: Options) -> Analyzer {
+  require length >= 2
+
+  claim result.length() == length
+
   // The weights are scaled so that the squared bins, with their mirror images, add up to the
   // segment's mean energy.
   weights = taper.weights(options.taper, length)
@@ -33,8 +41,10 @@ pub fn Analyzer.new(length: Size, options: Options) -> Analyzer {
 
 // Samples reach an estimate only through here, so every caller has to prove that none is missing.
 pub fn Analyzer.analyze(edit self, segment: [F64]) {
-  require segment.size == @weights.size
+  require segment.size == @length()
   proved require every sample in segment { sample.is_finite() }
+
+  claim @length() == old @length()
 
   @tapered.copy_from(segment)
   trend.remove(@trend, edit @tapered)

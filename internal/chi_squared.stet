@@ -11,7 +11,7 @@ pub fn limits(freedom: F64, tail: F64) -> (F64, F64) {
 
   claim terminates
 
-  if not (freedom.is_finite() and freedom > 0.0) { fail Problem.no_convergence }
+  if not (freedom.is_finite() and freedom > 0.0) { fail Problem.numerical_failure }
 
   // By Chernoff's bound, the probability of a value above `top` is under 1e-43.
   shape = freedom / 2.0
@@ -65,7 +65,7 @@ fn lower_series(shape: F64, x: F64) -> F64 {
     if term <= total * tolerance { return total }
   }
 
-  fail Problem.no_convergence
+  fail Problem.numerical_failure
 }
 
 // The continued fraction of the upper incomplete gamma function, evaluated by Lentz's method.
@@ -83,5 +83,5 @@ fn upper_fraction(shape: F64, x: F64) -> F64 {
     if (change - 1.0).abs() <= tolerance { return value }
   }
 
-  fail Problem.no_convergence
+  fail Problem.numerical_failure
 }

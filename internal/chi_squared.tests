@@ -37,7 +37,7 @@ test "the limits converge for one segment or a billion, and for any tail" {
 }
 
 test "a sum that can't converge is refused" {
-  expect limits(each(0.0, -1.0, F64.nan(), F64.infinity()), 0.025) fails :no_convergence
-  expect lower_series(2.0, F64.nan()) fails :no_convergence
-  expect upper_fraction(2.0, F64.nan()) fails :no_convergence
+  expect limits(each(0.0, -1.0, F64.nan(), F64.infinity()), 0.025) fails :numerical_failure
+  expect lower_series(2.0, F64.nan()) fails :numerical_failure
+  expect upper_fraction(2.0, F64.nan()) fails :numerical_failure
 }

@@ -20,9 +20,13 @@ pub type Coherence {
   // segments.
   pub readonly values: List<F64?>,
 }
+  claim @segments.count(segment => segment.status is :used) >= 2
+
+// How many segments have power in a bin. Counting stops at 2, which is enough.
+type LiveCount = Int where 0 <= it <= 2
 
 // One channel's running totals for one bin.
-data Tally { power: F64 = 0.0, live_segments: Int = 0 }
+data Tally { power: F64 = 0.0, live_segments: LiveCount = 0 }
 
 pub fn estimate(
   first: [F64],
@@ -62,14 +66,17 @@ pub fn estimate(
 
 // Leaves the segment's spectrum in `analyzer`.
 fn add_segment(edit tallies: [Tally], edit analyzer: Analyzer, segment: [F64]) {
+  require segment.size == analyzer.length(), tallies.size == analyzer.bins.size
   proved require every sample in segment { sample.is_finite() }
+
+  claim analyzer.length() == old analyzer.length()
 
   analyzer.analyze(segment)
   floor = analyzer.rounding_floor(segment)
   for bin, edit tally in tallies {
     power = analyzer.bins[bin].power()
     tally.power += power
-    tally.live_segments += Int(power > floor)
+    tally.live_segments = min(tally.live_segments + Int(power > floor), 2)
   }
 }
 
@@ -92,8 +99,10 @@ fn ratio(cross: F64, first: Tally, second: Tally) -> F64? {
 // the two frequencies at each end of the spectrum, where chance reaches higher.
 pub fn Coherence.chance_threshold(self, level: F64 = 0.95) -> F64 fails Problem {
   confidence.check_level(level)
+
+  // Removing a trend is only known to empty the bin at 0.
   scatter = Model(@layout, @options, @segments).scatter(@values.size / 2)
-    else panic("removing a trend can only empty the bin at 0")
+    else fail Problem.numerical_failure
 
   // With n independent segments, chance exceeds c with a probability of (1 - c)^(n - 1).
   independent = scatter.freedom / 2.0

@@ -34,6 +34,8 @@ fn finite_interval(low: F64, high: F64) -> Interval {
 // What a bin's density is multiplied by to get the ends of its interval. Returns none if removing
 // the trend left nothing to go on.
 fn multipliers(model: Model, bin: Size, level: F64) -> (F64, F64)? {
+  require 0.0 < level < 1.0
+
   scatter = try model.scatter(bin)
   (least, most) = chi_squared.limits(scatter.freedom, (1.0 - level) / 2.0)
   scale = scatter.freedom / scatter.retained

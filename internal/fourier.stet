@@ -1,7 +1,5 @@
 // The Fourier transform of real samples, of any length.
 
-must not panic
-
 import ./bluestein { Bluestein }
 import ./complex { Complex }
 import ./mixed_radix { MixedRadix }

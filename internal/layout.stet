@@ -23,7 +23,8 @@ pub fn choose(sample_count: Size, rate: F64, resolution: F64, overlap: F64) -> L
     fail Problem.resolution_too_coarse(rate / F64(shortest_segment))
   }
 
-  shared = (overlap * F64(length)).floor().to_int(0, length - 1) else panic("overlap is below 1")
+  // The exact product is below `length`, so the clamp could only ever undo a rounding.
+  shared = (overlap * F64(length)).to_int_clamped(0, length - 1)
   Layout { rate, length, step: length - shared }
 }
 
@@ -41,6 +42,13 @@ pub fn Layout.resolution(self) -> F64 { @rate / F64(@length) }
 
 // The number of frequencies, from 0 up to half the sample rate.
 pub fn Layout.bin_count(self) -> Size { @length / 2 + 1 }
+
+// The bin that's nearest to a position, which is measured in bins.
+pub fn Layout.nearest_bin(self, position: F64) -> Size {
+  claim result < @bin_count()
+
+  position.round().to_int_clamped(0, @bin_count() - 1)
+}
 
 // A bin also stands for its negative frequency, unless it's at 0 or at half the rate.
 pub fn Layout.sides(self, bin: Size) -> F64 {

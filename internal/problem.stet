@@ -12,7 +12,7 @@ pub type Problem =
   | overflow
   | bad_level(F64)
   | bad_band(F64, F64, F64)  // It holds the band's two ends, and half the sample rate.
-  | no_convergence           // No recording is known to cause this.
+  | numerical_failure        // No recording is known to cause this.
 
 Problem is Shown {
   fn text(self) -> Text {
@@ -28,7 +28,7 @@ Problem is Shown {
       :overflow => "the power is too large for a 64-bit float: use larger units"
       :bad_level(level) => "a confidence level has to be between 0 and 1, as 0.95 is, not {level}"
       :bad_band(low, high, top) => "a band has to run upward within 0 to {top}, not {low} to {high}"
-      :no_convergence => "the confidence limits didn't converge, which is a bug in this package"
+      :numerical_failure => "the uncertainty couldn't be worked out: this is a bug in the package"
     }
   }
 }

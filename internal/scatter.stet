@@ -30,9 +30,11 @@ pub type Model {
   weights: List<F64>,
   pair_counts: List<Int>,  // How many pairs of used segments start 0, 1, 2 or more steps apart.
 }
+  claim @weights.size == @layout.length
+  claim 1 <= @pair_counts.size <= @layout.length.ceil_div(@layout.step)
 
 pub fn Model.new(layout: Layout, options: Options, segments: [Segment]) -> Model {
-  require segments.any(segment => segment.is_used())
+  proved require segments.any(segment => segment.is_used())
 
   overlapping = min(layout.length.ceil_div(layout.step), segments.size)
   Model {

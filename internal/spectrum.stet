@@ -19,6 +19,8 @@ pub type Spectrum {
   pub readonly total_power: F64,        // In V².
   powers: List<F64>,                    // Each bin's part of the total.
 }
+  claim @segments.any(segment => segment.status is :used)
+  claim @powers.size == @layout.bin_count()
 
 pub fn estimate(samples: [F64], rate: F64, resolution: F64, options: Options) -> Spectrum {
   layout = choose(samples.size, rate, resolution, options.overlap)
@@ -72,7 +74,7 @@ pub fn Spectrum.band_power(self, low: F64, high: F64) -> F64 fails Problem {
   (from, to) = (low / half_rate * top, high / half_rate * top)
 
   var total = 0.0
-  for bin in nearest_bin(from)..min(nearest_bin(to) + 1, @powers.size) {
+  for bin in @layout.nearest_bin(from)..=@layout.nearest_bin(to) {
     // A bin at 0 or at half the rate is only half as wide as the others.
     (left, right) = (max(F64(bin) - 0.5, 0.0), min(F64(bin) + 0.5, top))
     total += @powers[bin] * ((min(right, to) - max(left, from)) / (right - left))
@@ -81,8 +83,4 @@ pub fn Spectrum.band_power(self, low: F64, high: F64) -> F64 fails Problem {
   // These were added in another order than `total_power` was, so they can round higher.
   if not total.is_finite() { fail Problem.overflow }
   total
-}
-
-fn nearest_bin(position: F64) -> Int {
-  position.round().to_int() else panic("the band was checked")
 }
