@@ -49,6 +49,8 @@ pub fn spectrum(
     every segment in result.segments { is_marked_right(segment, samples, samples) }
   }
 
+  claim if succeeds { result.averages_used(samples) }
+
   spectra.estimate(samples, rate, resolution, options)
 }
 

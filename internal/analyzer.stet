@@ -1,6 +1,7 @@
 // Turns one segment at a time into its complex spectrum.
 
 import math
+import ./analysis { Analysis }
 import ./complex { Complex }
 import ./fourier { Fourier }
 import ./options { Options }
@@ -13,12 +14,15 @@ pub type Analyzer {
   weight_sum: F64,
   fourier: Fourier,
   tapered: List<F64>,
-  pub readonly bins: List<Complex>,  // The spectrum of the segment that was analyzed last.
+  pub readonly bins: List<Complex>,           // The spectrum of the segment that was analyzed last.
+  pub readonly source: ProofOnly<List<F64>>,  // That segment's samples.
 }
   claim @length() >= 2 and @bins.size == @length() / 2 + 1
   claim @tapered.size == @fourier.length == @length()
 
 pub fn Analyzer.length(self) -> Size { @weights.size }
+
+pub spec fn Analyzer.latest(self) -> Analysis { Analysis { samples: @source, bins: @bins } }
 
 pub fn Analyzer.new(length: Size, options: Options) -> Analyzer {
   require length >= 2
@@ -36,6 +40,7 @@ pub fn Analyzer.new(length: Size, options: Options) -> Analyzer {
     fourier: Fourier(length),
     tapered: List.filled(length, 0.0),
     bins: List.filled(length / 2 + 1, complex.zero),
+    source: proof_only([]),
   }
 }
 
@@ -45,8 +50,10 @@ pub fn Analyzer.analyze(edit self, segment: [F64]) {
   proved require every sample in segment { sample.is_finite() }
 
   claim @length() == old @length()
+  claim identical(@source, segment)
 
   @tapered.copy_from(segment)
+  @source = proof_only(@tapered)
   trend.remove(@trend, edit @tapered)
   for at, edit sample in @tapered { sample *= @weights[at] }
   @fourier.transform(@tapered, edit @bins)

@@ -1,13 +1,14 @@
 // The averaged power spectrum of one channel.
 
 import math
+import ./analysis { Analysis, covers_used, mean_power, power_sum }
 import ./analyzer { Analyzer }
 import ./confidence { Interval }
 import ./layout { Layout, choose }
 import ./options { Options }
 import ./problem { Problem }
 import ./scatter { Model }
-import ./segments { Segment }
+import ./segments { Segment, is_marked_right, lists_all }
 
 // The units here are for samples in volts and a rate in hertz.
 pub type Spectrum {
@@ -18,26 +19,34 @@ pub type Spectrum {
   pub readonly density: List<F64>,      // The one-sided power density at each frequency, in V²/Hz.
   pub readonly total_power: F64,        // In V².
   powers: List<F64>,                    // Each bin's part of the total.
+  averaged: ProofOnly<List<Analysis>>,
 }
   claim @segments.any(segment => segment.status is :used)
-  claim @powers.size == @layout.bin_count()
+  claim @powers.size == @density.size == @frequencies.size == @layout.bin_count()
+  claim every bin, power in @powers { identical(power, mean_power(@averaged, bin, @layout.length)) }
+  claim every bin, power in @powers {
+    identical(@density[bin], power / (@layout.rate / F64(@layout.length)))
+  }
+  claim identical(@total_power, total_of(@powers))
+
+// Says that the segments of `samples` that were averaged are exactly those listed as used.
+pub spec fn Spectrum.averages_used(self, samples: [F64]) -> Bool {
+  covers_used(@averaged, @segments, samples)
+}
 
 pub fn estimate(samples: [F64], rate: F64, resolution: F64, options: Options) -> Spectrum {
+  claim if succeeds { result.averages_used(samples) }
+
   layout = choose(samples.size, rate, resolution, options.overlap)
   listed = segments.cut(layout, samples, samples)
   used_count = listed.count(segment => segment.is_used())
   if used_count == 0 { fail Problem.no_complete_segment }
 
-  var analyzer = Analyzer(layout.length, options), sums = List.filled(layout.bin_count(), 0.0)
-  for segment in listed {
-    if not segment.is_used() { continue }
-    analyzer.analyze(samples[segment.start..segment.end])
-    for bin, edit sum in sums { sum += analyzer.bins[bin].power() }
-  }
-
-  powers = List.filled_by(sums.size, bin => sums[bin] / F64(used_count) * layout.sides(bin))
+  totals = add_up(samples, listed, layout, options)
+  powers =
+    List.filled_by(totals.sums.size, bin => totals.sums[bin] / F64(used_count) * layout.sides(bin))
   density = powers.map(power => power / layout.resolution())
-  total_power = math.sum(powers)
+  total_power = total_of(powers)
   if not (total_power.is_finite() and density.all(value => value.is_finite())) {
     fail Problem.overflow
   }
@@ -50,7 +59,45 @@ pub fn estimate(samples: [F64], rate: F64, resolution: F64, options: Options) ->
     density,
     total_power,
     powers,
+    averaged: totals.analyses,
   }
+}
+
+// A claim can name this call, where it can't follow the loops of `math.sum`.
+fn total_of(powers: [F64]) -> F64 { math.sum(powers) }
+
+// Each bin's power, added up over some segments.
+type Totals { sums: List<F64>, analyses: ProofOnly<List<Analysis>> = proof_only([]) }
+  claim every bin, sum in @sums { identical(sum, power_sum(@analyses, bin)) }
+
+fn add_up(samples: [F64], listed: [Segment], layout: Layout, options: Options) -> Totals {
+  proved require lists_all(listed, layout.length, layout.step, samples.size)
+  proved require every segment in listed { is_marked_right(segment, samples, samples) }
+
+  claim result.sums.size == layout.bin_count()
+  claim covers_used(result.analyses, listed, samples)
+
+  var analyzer = Analyzer(layout.length, options)
+  var totals = Totals { sums: List.filled(layout.bin_count(), 0.0) }
+  for at, segment in listed {
+    invariant covers_used(totals.analyses, listed[..at], samples)
+
+    if not segment.is_used() { continue }
+    analyzer.analyze(samples[segment.start..segment.end])
+    totals.add(analyzer)
+  }
+
+  totals
+}
+
+// Adds the segment that was analyzed last.
+fn Totals.add(edit self, analyzer: Analyzer) {
+  require analyzer.bins.size == @sums.size
+
+  claim identical(@analyses, old @analyses + [analyzer.latest()])
+
+  for bin, edit sum in @sums { sum += analyzer.bins[bin].power() }
+  @analyses = proof_only(@analyses + [analyzer.latest()])
 }
 
 // For each frequency, an interval that holds the true density with a probability of about `level`,

@@ -1,0 +1,35 @@
+// A record of what went into an estimate, for claims to speak of. None of it exists at run time.
+
+import ./complex { Complex }
+import ./segments { Segment }
+
+// The samples that an Analyzer was given, and the spectrum that it made of them.
+pub spec data Analysis { samples: List<F64>, bins: List<Complex> }
+
+pub spec fn Analysis.bin(self, bin: Int) -> Complex { @bins.get(bin) else complex.zero }
+
+// Says that `analyses` has exactly the segments that are listed as used, once each and in order.
+pub spec fn covers_used(analyses: [Analysis], segments: [Segment], samples: [F64]) -> Bool {
+  covers(analyses, segments.filter(segment => segment.status is :used), samples)
+}
+
+spec fn covers(analyses: [Analysis], segments: [Segment], samples: [F64]) -> Bool {
+  analyses.size == segments.size and every at, segment in segments {
+    segment.start <= segment.end <= samples.size
+      and identical(analyses[at].samples, samples[segment.start..segment.end])
+  }
+}
+
+// One bin's squared magnitude, added up over `analyses`.
+pub spec fn power_sum(analyses: [Analysis], bin: Int) -> F64 {
+  last = analyses.last() else return 0.0
+  value = last.bin(bin)
+  power_sum(analyses[..analyses.size - 1], bin) + (value.re * value.re + value.im * value.im)
+}
+
+// One bin's mean power, with that of its mirror image unless it's at 0 or at half the rate.
+pub spec fn mean_power(analyses: [Analysis], bin: Int, length: Int) -> F64 {
+  count = Size.of(analyses.size) else return F64.nan()
+  sides = if bin == 0 or 2 * bin == length { 1.0 } else { 2.0 }
+  power_sum(analyses, bin) / F64(count) * sides
+}
