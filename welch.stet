@@ -75,5 +75,7 @@ pub fn coherence(
     result.segments.count(segment => segment.status is :used) >= 2
   }
 
+  claim if succeeds { result.averages_used(first, second) }
+
   coherences.estimate(first, second, rate, resolution, options)
 }

@@ -8,6 +8,11 @@ pub spec data Analysis { samples: List<F64>, bins: List<Complex> }
 
 pub spec fn Analysis.bin(self, bin: Int) -> Complex { @bins.get(bin) else complex.zero }
 
+spec fn Analysis.power(self, bin: Int) -> F64 {
+  value = @bin(bin)
+  value.re * value.re + value.im * value.im
+}
+
 // Says that `analyses` has exactly the segments that are listed as used, once each and in order.
 pub spec fn covers_used(analyses: [Analysis], segments: [Segment], samples: [F64]) -> Bool {
   covers(analyses, segments.filter(segment => segment.status is :used), samples)
@@ -23,8 +28,7 @@ spec fn covers(analyses: [Analysis], segments: [Segment], samples: [F64]) -> Boo
 // One bin's squared magnitude, added up over `analyses`.
 pub spec fn power_sum(analyses: [Analysis], bin: Int) -> F64 {
   last = analyses.last() else return 0.0
-  value = last.bin(bin)
-  power_sum(analyses[..analyses.size - 1], bin) + (value.re * value.re + value.im * value.im)
+  power_sum(analyses[..analyses.size - 1], bin) + last.power(bin)
 }
 
 // One bin's mean power, with that of its mirror image unless it's at 0 or at half the rate.
@@ -32,4 +36,23 @@ pub spec fn mean_power(analyses: [Analysis], bin: Int, length: Int) -> F64 {
   count = Size.of(analyses.size) else return F64.nan()
   sides = if bin == 0 or 2 * bin == length { 1.0 } else { 2.0 }
   power_sum(analyses, bin) / F64(count) * sides
+}
+
+pub spec fn count_with_power(analyses: [Analysis], bin: Int) -> Int {
+  analyses.count(analysis => analysis.power(bin) > 0.0)
+}
+
+// One bin of the cross spectrum, added up over pairs of analyses.
+pub spec fn cross_sum(first: [Analysis], second: [Analysis], bin: Int) -> Complex {
+  x = first.last() else return complex.zero
+  y = second.last() else return complex.zero
+  cross_sum(first[..first.size - 1], second[..second.size - 1], bin)
+    .plus(x.bin(bin).conjugate().times(y.bin(bin)))
+}
+
+// One bin's squared cross spectrum, over the product of the channels' powers.
+pub spec fn coherence_of(first: [Analysis], second: [Analysis], bin: Int) -> F64 {
+  cross = cross_sum(first, second, bin).magnitude()
+  magnitude = cross / power_sum(first, bin).sqrt() / power_sum(second, bin).sqrt()
+  min(magnitude * magnitude, 1.0)
 }

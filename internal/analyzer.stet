@@ -62,6 +62,8 @@ pub fn Analyzer.analyze(edit self, segment: [F64]) {
 // The power in a bin that could come from rounding alone, if each sample were off by a few units
 // in the last place of the largest one.
 pub fn Analyzer.rounding_floor(self, segment: [F64]) -> F64 {
+  claim not (result <= 0.0)
+
   var peak = 0.0
   for sample in segment {
     if sample.abs() > peak { peak = sample.abs() }

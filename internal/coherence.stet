@@ -1,13 +1,14 @@
 // How closely one channel follows another at each frequency.
 
+import ./analysis { Analysis, coherence_of, count_with_power, covers_used, cross_sum, power_sum }
 import ./analyzer { Analyzer }
-import ./complex
+import ./complex { Complex }
 import ./confidence
 import ./layout { Layout, choose }
 import ./options { Options }
 import ./problem { Problem }
 import ./scatter { Model }
-import ./segments { Segment }
+import ./segments { Segment, is_marked_right, lists_all }
 
 pub type Coherence {
   pub readonly layout: Layout,
@@ -19,14 +20,38 @@ pub type Coherence {
   // is a filtered copy of the other. It's none where a channel has power in fewer than two
   // segments.
   pub readonly values: List<F64?>,
+
+  first: ProofOnly<List<Analysis>>,
+  second: ProofOnly<List<Analysis>>,
 }
   claim @segments.count(segment => segment.status is :used) >= 2
+  claim @values.size == @frequencies.size == @layout.bin_count()
+  claim every bin, value in @values {
+    if value is some(found) { is_drawn_from(found, @first, @second, bin) }
+  }
 
-// How many segments have power in a bin. Counting stops at 2, which is enough.
-type LiveCount = Int where 0 <= it <= 2
+// Code can't compare what only proofs see, so this leaves that out.
+pub Coherence is Equal {
+  fn equals(self, other: Coherence) -> Bool {
+    @layout == other.layout
+      and @options == other.options
+      and @segments == other.segments
+      and @frequencies == other.frequencies
+      and @values == other.values
+  }
+}
 
-// One channel's running totals for one bin.
-data Tally { power: F64 = 0.0, live_segments: LiveCount = 0 }
+// Says that `value` is the coherence in one bin, and doesn't rest on a single segment of a channel.
+spec fn is_drawn_from(value: F64, first: [Analysis], second: [Analysis], bin: Int) -> Bool {
+  identical(value, coherence_of(first, second, bin))
+    and count_with_power(first, bin) >= 2
+    and count_with_power(second, bin) >= 2
+}
+
+// Says that the segments of each channel that were averaged are exactly those listed as used.
+pub spec fn Coherence.averages_used(self, first: [F64], second: [F64]) -> Bool {
+  covers_used(@first, @segments, first) and covers_used(@second, @segments, second)
+}
 
 pub fn estimate(
   first: [F64],
@@ -35,6 +60,8 @@ pub fn estimate(
   resolution: F64,
   options: Options,
 ) -> Coherence {
+  claim if succeeds { result.averages_used(first, second) }
+
   if first.size != second.size { fail Problem.different_sizes(first.size, second.size) }
   layout = choose(first.size, rate, resolution, options.overlap)
   listed = segments.cut(layout, first, second)
@@ -42,42 +69,129 @@ pub fn estimate(
   if used_count == 0 { fail Problem.no_complete_segment }
   if used_count == 1 { fail Problem.single_segment }
 
-  var analyzer = Analyzer(layout.length, options)
-  var first_tallies = List.filled(layout.bin_count(), Tally {})
-  var second_tallies = List.filled(layout.bin_count(), Tally {})
-  var first_bins = List.filled(layout.bin_count(), complex.zero)
-  var cross = List.filled(layout.bin_count(), complex.zero)
-  for segment in listed {
-    if not segment.is_used() { continue }
-    add_segment(edit first_tallies, edit analyzer, first[segment.start..segment.end])
-    first_bins.copy_from(analyzer.bins)
-    add_segment(edit second_tallies, edit analyzer, second[segment.start..segment.end])
-    for bin, edit sum in cross {
-      sum = sum.plus(first_bins[bin].conjugate().times(analyzer.bins[bin]))
+  totals = add_up(first, second, listed, layout, options)
+  var values = List<F64?>()
+  for bin, cross in totals.cross {
+    invariant values.size == bin
+    invariant every at, value in values {
+      if value is some(found) {
+        is_drawn_from(found, totals.first.analyses, totals.second.analyses, at)
+      }
     }
+
+    values.push(ratio(cross.magnitude(), totals.first.tallies[bin], totals.second.tallies[bin]))
   }
 
-  values = List.filled_by(cross.size, bin => {
-    ratio(cross[bin].magnitude(), first_tallies[bin], second_tallies[bin])
-  })
+  Coherence {
+    layout,
+    options,
+    segments: listed,
+    frequencies: layout.frequencies(),
+    values,
+    first: totals.first.analyses,
+    second: totals.second.analyses,
+  }
+}
 
-  Coherence { layout, options, segments: listed, frequencies: layout.frequencies(), values }
+// How many segments have power in a bin. Counting stops at 2, which is enough.
+type LiveCount = Int where 0 <= it <= 2
+
+// One channel's running totals for one bin.
+data Tally { power: F64 = 0.0, live_segments: LiveCount = 0 }
+
+type Channel { tallies: List<Tally>, analyses: ProofOnly<List<Analysis>> = proof_only([]) }
+  claim every bin, tally in @tallies { identical(tally.power, power_sum(@analyses, bin)) }
+  claim every bin, tally in @tallies { tally.live_segments <= count_with_power(@analyses, bin) }
+
+type Totals { first: Channel, second: Channel, cross: List<Complex> }
+  claim @first.tallies.size == @second.tallies.size == @cross.size
+  claim every bin, sum in @cross {
+    identical(sum, cross_sum(@first.analyses, @second.analyses, bin))
+  }
+
+fn add_up(
+  first: [F64],
+  second: [F64],
+  listed: [Segment],
+  layout: Layout,
+  options: Options,
+) -> Totals {
+  proved require lists_all(listed, layout.length, layout.step, first.size)
+  proved require every segment in listed { is_marked_right(segment, first, second) }
+
+  claim result.cross.size == layout.bin_count()
+  claim covers_used(result.first.analyses, listed, first)
+  claim covers_used(result.second.analyses, listed, second)
+
+  silent = Channel { tallies: List.filled(layout.bin_count(), Tally {}) }
+  var totals = Totals {
+    first: silent,
+    second: silent,
+    cross: List.filled(layout.bin_count(), complex.zero),
+  }
+
+  var analyzer = Analyzer(layout.length, options)
+  var first_bins = List.filled(layout.bin_count(), complex.zero)
+  for at, segment in listed {
+    invariant covers_used(totals.first.analyses, listed[..at], first)
+    invariant covers_used(totals.second.analyses, listed[..at], second)
+
+    if not segment.is_used() { continue }
+    (start, end) = (segment.start, segment.end)
+    totals.add(first[start..end], second[start..end], edit analyzer, edit first_bins)
+  }
+
+  totals
+}
+
+// Adds one segment of each channel. `first_bins` is working space.
+fn Totals.add(
+  edit self,
+  first: [F64],
+  second: [F64],
+  edit analyzer: Analyzer,
+  edit first_bins: [Complex],
+) {
+  require first.size == second.size == analyzer.length()
+  require @cross.size == first_bins.size == analyzer.bins.size
+  proved require every sample in first { sample.is_finite() }
+  proved require every sample in second { sample.is_finite() }
+
+  claim analyzer.length() == old analyzer.length()
+  claim has_one_more(@first.analyses, old @first.analyses, first)
+  claim has_one_more(@second.analyses, old @second.analyses, second)
+
+  @first.add(first, edit analyzer)
+  first_bins.copy_from(analyzer.bins)
+  @second.add(second, edit analyzer)
+  for bin, edit sum in @cross {
+    sum = sum.plus(first_bins[bin].conjugate().times(analyzer.bins[bin]))
+  }
+}
+
+spec fn has_one_more(after: [Analysis], before: [Analysis], segment: [F64]) -> Bool {
+  after.last() is some(last)
+    and identical(after, before + [last])
+    and identical(last.samples, segment)
 }
 
 // Leaves the segment's spectrum in `analyzer`.
-fn add_segment(edit tallies: [Tally], edit analyzer: Analyzer, segment: [F64]) {
-  require segment.size == analyzer.length(), tallies.size == analyzer.bins.size
+fn Channel.add(edit self, segment: [F64], edit analyzer: Analyzer) {
+  require segment.size == analyzer.length(), @tallies.size == analyzer.bins.size
   proved require every sample in segment { sample.is_finite() }
 
-  claim analyzer.length() == old analyzer.length()
+  claim analyzer.length() == old analyzer.length() and identical(analyzer.source, segment)
+  claim identical(@analyses, old @analyses + [analyzer.latest()])
 
   analyzer.analyze(segment)
   floor = analyzer.rounding_floor(segment)
-  for bin, edit tally in tallies {
+  for bin, edit tally in @tallies {
     power = analyzer.bins[bin].power()
     tally.power += power
     tally.live_segments = min(tally.live_segments + Int(power > floor), 2)
   }
+
+  @analyses = proof_only(@analyses + [analyzer.latest()])
 }
 
 fn ratio(cross: F64, first: Tally, second: Tally) -> F64? {

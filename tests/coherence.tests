@@ -189,3 +189,10 @@ test "every coherence has a threshold from 0 to 1" (choices: Choices) {
 
   expect 0.0 < result.chance_threshold() <= 1.0
 }
+
+test "two results can be compared" {
+  (x, y, z) = (plain.noise(40, 1), plain.noise(40, 2), plain.noise(40, 3))
+  expect welch.coherence(x, y, 8.0, 1.0) == welch.coherence(x, y, 8.0, 1.0, Options {})
+  expect welch.coherence(x, y, 8.0, 1.0) != welch.coherence(x, z, 8.0, 1.0)
+  expect welch.coherence(x, y, 8.0, 1.0) != welch.coherence(x, y, 16.0, 2.0)
+}
