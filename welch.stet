@@ -12,10 +12,10 @@ must terminate
 
 import ./internal/coherence as coherences
 import ./internal/confidence
-import ./internal/layout
+import ./internal/layout { choose, is_valid }
 import ./internal/options
 import ./internal/problem
-import ./internal/segments { is_marked_right, lists_all }
+import ./internal/segments { has_no_gap, is_complete, is_marked_right, lists_all }
 import ./internal/spectrum as spectra
 import ./internal/taper
 import ./internal/trend
@@ -42,6 +42,10 @@ pub fn spectrum(
   options: Options = Options {},
 ) -> Spectrum fails Problem {
   claim if succeeds {
+    identical(result.layout, choose(samples.size, rate, resolution, options.overlap))
+  }
+
+  claim if succeeds {
     lists_all(result.segments, result.layout.length, result.layout.step, samples.size)
   }
 
@@ -50,6 +54,19 @@ pub fn spectrum(
   }
 
   claim if succeeds { result.averages_used(samples) }
+
+  // A valid recording with no gap is accepted.
+  claim if is_valid(samples.size, rate, resolution, options.overlap)
+      and has_no_gap(samples, 0, samples.size) {
+    succeeds or fails :overflow
+  }
+
+  // If it has gaps, one complete segment is enough.
+  claim if choose(samples.size, rate, resolution, options.overlap) returns chosen {
+    every number: Size {
+      if is_complete(number, chosen, samples, samples) { succeeds or fails :overflow }
+    }
+  }
 
   spectra.estimate(samples, rate, resolution, options)
 }
@@ -64,6 +81,10 @@ pub fn coherence(
   options: Options = Options {},
 ) -> Coherence fails Problem {
   claim if succeeds {
+    identical(result.layout, choose(first.size, rate, resolution, options.overlap))
+  }
+
+  claim if succeeds {
     lists_all(result.segments, result.layout.length, result.layout.step, first.size)
   }
 
@@ -76,6 +97,19 @@ pub fn coherence(
   }
 
   claim if succeeds { result.averages_used(first, second) }
+
+  // `choose` accepts all valid numbers, and then two complete segments are enough.
+  claim if first.size == second.size
+      and choose(first.size, rate, resolution, options.overlap) returns chosen {
+    every later: Size {
+      every earlier in 0..later {
+        if is_complete(earlier, chosen, first, second)
+            and is_complete(later, chosen, first, second) {
+          succeeds or fails :overflow
+        }
+      }
+    }
+  }
 
   coherences.estimate(first, second, rate, resolution, options)
 }

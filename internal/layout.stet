@@ -9,9 +9,27 @@ const shortest_segment = 3
 pub data Layout { rate: F64, length: Size, step: Size }
   where length >= shortest_segment and 1 <= step <= length
 
+// Says that each number is in range, and that the recording is long enough for the resolution.
+pub spec fn is_valid(sample_count: Size, rate: F64, resolution: F64, overlap: F64) -> Bool {
+  0.0 < rate <= F64.max_value()
+    and 0.0 < resolution <= F64.max_value()
+    and 0.0 <= overlap < 1.0
+    and 3.0 <= rate / resolution <= F64(sample_count)
+}
+
 // Chooses the shortest segment that gives the resolution that's wanted, or a finer one.
 pub fn choose(sample_count: Size, rate: F64, resolution: F64, overlap: F64) -> Layout {
-  claim if succeeds { result.length <= sample_count }
+  claim if succeeds { result.length <= sample_count and result.rate == rate }
+
+  // The length is `rate / resolution`, rounded up.
+  claim if succeeds and sample_count <= 1 << 48 {
+    F64(result.length - 1) <= rate / resolution <= F64(result.length) * (1.0 + 1e-14)
+  }
+
+  // No list is longer than 2^48, and a float holds every whole number up to there.
+  claim if sample_count <= 1 << 48 and is_valid(sample_count, rate, resolution, overlap) {
+    succeeds
+  }
 
   if not is_positive(rate) { fail Problem.bad_rate(rate) }
   if not is_positive(resolution) { fail Problem.bad_resolution(resolution) }
@@ -33,8 +51,8 @@ fn is_positive(x: F64) -> Bool { x.is_finite() and x > 0.0 }
 // Rounds up, unless only the rounding of floats put the ratio above a whole number. In floats
 // 2.1 / 0.3 is 7.000000000000001, and whoever wrote those numbers meant 7.
 fn round_up(ratio: F64) -> F64 {
-  nearest = ratio.round()
-  if ratio.is_near(nearest, 4.0 * F64.epsilon() * nearest) { nearest } else { ratio.ceil() }
+  whole = ratio.to_int(0, 1 << 53) else return ratio  // A larger float has no fraction.
+  F64(if ratio - F64(whole) <= 4.0 * F64.epsilon() * F64(whole) { whole } else { whole + 1 })
 }
 
 // The spacing of the frequencies.

@@ -38,12 +38,24 @@ pub spec fn is_marked_right(segment: Segment, first: [F64], second: [F64]) -> Bo
   }
 }
 
+// Says that the segment with this number lies within the recording, and has no gap in either
+// channel.
+pub spec fn is_complete(number: Int, layout: Layout, first: [F64], second: [F64]) -> Bool {
+  (start, end) = (number * layout.step, number * layout.step + layout.length)
+  has_no_gap(first, start, end) and has_no_gap(second, start, end)
+}
+
 // Lists the segments of two channels. For a single channel, pass it as both.
 pub fn cut(layout: Layout, first: [F64], second: [F64]) -> List<Segment> {
   require first.size == second.size
 
   claim lists_all(result, layout.length, layout.step, first.size)
   claim every segment in result { is_marked_right(segment, first, second) }
+  claim every number: Size {
+    if is_complete(number, layout, first, second) {
+      number < result.size and result[number].status is :used
+    }
+  }
 
   // Each sample is tested about once, however much the segments overlap.
   var segments = List<Segment>(), start = 0, gap = next_gap(first, second, 0)

@@ -84,6 +84,13 @@ test "very large and very small units give the same spectrum" {
     == welch.spectrum(samples, 16.0, 1.0).density
 }
 
+test "samples of 1e150 aren't refused, even in a long recording" {
+  samples = plain.tone(50_000, 1e150, 50.0, 1000.0)
+  resolution = each(1.0, 1000.0 / 1009.0)
+  expect welch.spectrum(samples, 1000.0, resolution).total_power.is_near(0.5e300, 1e296)
+  expect welch.coherence(samples, samples, 1000.0, resolution).values[50] is not none
+}
+
 test "a power or a density that overflows is refused" {
   expect welch.spectrum(plain.tone(64, each(1e160, 1.7e308), 3.0, 16.0), 16.0, 1.0) fails :overflow
   expect welch.spectrum(plain.tone(64, 1e10, 3.0, 16.0), 16e-300, 1e-300) fails :overflow
