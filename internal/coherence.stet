@@ -44,6 +44,7 @@ pub Coherence is Equal {
 // Says that `value` is the coherence in one bin, and doesn't rest on a single segment of a channel.
 spec fn is_drawn_from(value: F64, first: [Analysis], second: [Analysis], bin: Int) -> Bool {
   identical(value, coherence_of(first, second, bin))
+    and 0.0 <= value <= 1.0
     and count_with_power(first, bin) >= 2
     and count_with_power(second, bin) >= 2
 }
@@ -99,9 +100,15 @@ type LiveCount = Int where 0 <= it <= 2
 // One channel's running totals for one bin.
 data Tally { power: F64 = 0.0, live_segments: LiveCount = 0 }
 
+// Says that the power is above 0 if any segment is live, unless overflow has made it NaN.
+spec fn Tally.is_consistent(self) -> Bool {
+  @power.is_nan() or if @live_segments > 0 { @power > 0.0 } else { @power >= 0.0 }
+}
+
 type Channel { tallies: List<Tally>, analyses: ProofOnly<List<Analysis>> = proof_only([]) }
   claim every bin, tally in @tallies { identical(tally.power, power_sum(@analyses, bin)) }
   claim every bin, tally in @tallies { tally.live_segments <= count_with_power(@analyses, bin) }
+  claim every tally in @tallies { tally.is_consistent() }
 
 type Totals { first: Channel, second: Channel, cross: List<Complex> }
   claim @first.tallies.size == @second.tallies.size == @cross.size
@@ -195,6 +202,10 @@ fn Channel.add(edit self, segment: [F64], edit analyzer: Analyzer) {
 }
 
 fn ratio(cross: F64, first: Tally, second: Tally) -> F64? {
+  proved require first.is_consistent() and second.is_consistent()
+
+  claim if succeeds and result is some(value) { 0.0 <= value <= 1.0 }
+
   if not (cross.is_finite() and first.power.is_finite() and second.power.is_finite()) {
     fail Problem.overflow
   }

@@ -6,6 +6,12 @@ import ./scatter { Model }
 
 pub data Interval { low: F64, high: F64 }
 
+// Says that an interval has finite ends, or else is the one that means that nothing is known.
+pub spec fn is_usable(interval: Interval) -> Bool {
+  (interval.low.is_finite() and interval.high.is_finite())
+    or (interval.low == 0.0 and interval.high == F64.infinity())
+}
+
 // Bins that are this close to either end of the spectrum are worked out one by one. The others
 // scatter almost alike, and share the middle bin's answer.
 const edge_bins = 12

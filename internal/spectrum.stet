@@ -3,7 +3,7 @@
 import math
 import ./analysis { Analysis, covers_used, mean_power, power_sum }
 import ./analyzer { Analyzer }
-import ./confidence { Interval }
+import ./confidence { Interval, is_usable }
 import ./layout { Layout, choose }
 import ./options { Options }
 import ./problem { Problem }
@@ -28,6 +28,7 @@ pub type Spectrum {
     identical(@density[bin], power / (@layout.rate / F64(@layout.length)))
   }
   claim identical(@total_power, total_of(@powers))
+  claim @total_power.is_finite() and every value in @density { value.is_finite() }
 
 // Says that the segments of `samples` that were averaged are exactly those listed as used.
 pub spec fn Spectrum.averages_used(self, samples: [F64]) -> Bool {
@@ -104,12 +105,25 @@ fn Totals.add(edit self, analyzer: Analyzer) {
 // if the signal is steady noise. It allows for the power that removing the trend takes from the
 // lowest frequencies, and runs from 0 to infinity where that takes all of it.
 pub fn Spectrum.confidence_band(self, level: F64 = 0.95) -> List<Interval> fails Problem {
+  claim (fails :bad_level(_)) == not (0.0 < level < 1.0)
+  claim if succeeds {
+    result.size == @density.size and result.all(interval => is_usable(interval))
+  }
+
   confidence.band(@density, Model(@layout, @options, @segments), level)
 }
 
 // The power between two frequencies, in V². Each bin's power is spread evenly over the frequencies
 // that are nearest to it, so neighboring bands add up wherever they meet.
 pub fn Spectrum.band_power(self, low: F64, high: F64) -> F64 fails Problem {
+  claim if 0.0 <= low <= high <= @layout.rate / 2.0 {
+    succeeds or fails :overflow
+  } else {
+    fails :bad_band(_, _, _)
+  }
+
+  claim if succeeds { result.is_finite() }
+
   // The recording says nothing about higher frequencies, so a band that reached them would be
   // undercounted.
   half_rate = @layout.rate / 2.0
