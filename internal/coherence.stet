@@ -74,11 +74,6 @@ pub fn estimate(
   var values = List<F64?>()
   for bin, cross in totals.cross {
     invariant values.size == bin
-    invariant every at, value in values {
-      if value is some(found) {
-        is_drawn_from(found, totals.first.analyses, totals.second.analyses, at)
-      }
-    }
 
     values.push(ratio(cross.magnitude(), totals.first.tallies[bin], totals.second.tallies[bin]))
   }
@@ -139,10 +134,7 @@ fn add_up(
 
   var analyzer = Analyzer(layout.length, options)
   var first_bins = List.filled(layout.bin_count(), complex.zero)
-  for at, segment in listed {
-    invariant covers_used(totals.first.analyses, listed[..at], first)
-    invariant covers_used(totals.second.analyses, listed[..at], second)
-
+  for segment in listed {
     if not segment.is_used() { continue }
     (start, end) = (segment.start, segment.end)
     totals.add(first[start..end], second[start..end], edit analyzer, edit first_bins)

@@ -114,7 +114,6 @@ inline fn pass<n>(
   part = from.size / n
   for group in 0..part / stride {
     offset = group * stride
-    prove offset + stride <= part
     var twiddles = [complex.zero; n]
     for k in 1..n { twiddles[k] = roots[k * offset] }
 

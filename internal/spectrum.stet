@@ -81,6 +81,7 @@ fn add_up(samples: [F64], listed: [Segment], layout: Layout, options: Options) -
   var analyzer = Analyzer(layout.length, options)
   var totals = Totals { sums: List.filled(layout.bin_count(), 0.0) }
   for at, segment in listed {
+    // The totals hold the used segments that have been passed, and nothing else.
     invariant covers_used(totals.analyses, listed[..at], samples)
 
     if not segment.is_used() { continue }
