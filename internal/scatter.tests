@@ -1,5 +1,7 @@
 // The scatter of a bin, for segments of 64 samples. In `picture`, "x" is one that's skipped.
 fn scatter_of(picture: Str, step: Size, options: Options, bin: Size) -> Scatter? {
+  require picture.bytes.any(mark => mark != 'x')
+
   listed = List.filled_by(picture.size, at => {
     start = at * step
     Segment {
