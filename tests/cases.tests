@@ -27,6 +27,12 @@ pub fn Case.tapered(self, samples: [F64], starts: [Int]) -> List<List<F64>> {
   starts.map(start => plain.tapered(samples[start..start + @length], @options.trend.name, weights))
 }
 
+// For each position, a segment that has only a 1 there, as the plain version prepares it.
+pub fn Case.spikes(self) -> List<List<F64>> {
+  spike = List.filled_by(2 * @length, at => if at == @length { 1.0 } else { 0.0 })
+  @tapered(spike, List.filled_by(@length, at => @length - at))
+}
+
 // The bins to compare with the plain version, which is too slow for all of a long segment's. These
 // are the 12 at each end, and about 12 more that depend on the seed.
 pub fn Case.bins(self) -> List<Int> {

@@ -118,9 +118,9 @@ test "the segments that have power are counted for each frequency" {
 }
 
 test "a channel that's stuck or only drifts has no coherence, even with itself" {
-  slope = each(0.0, 0.1)
+  (offset, slope) = each((0.7, 0.0), (0.7, 0.1), (-0.7, -0.1))
   options = Options { taper: each(Taper.all) }
-  dead = List.filled_by(3000, at => 0.7 + slope * F64(at))
+  dead = List.filled_by(3000, at => offset + slope * F64(at))
   noise = plain.noise(3000, 1)
   (first, second) = each((dead, dead), (noise, dead), (dead, noise))
   expect welch.coherence(first, second, 1000.0, 1.0, options).values.all(value => value is none)
@@ -130,6 +130,11 @@ test "a faint signal on a large offset isn't mistaken for rounding" {
   faint = plain.noise(3000, 1).map(sample => 1e9 + 1e-3 * sample)
   options = Options { trend: each(Trend.mean, Trend.line) }
   expect welch.coherence(faint, faint, 1000.0, 1.0, options).values.all(value => value is not none)
+}
+
+test "nor is a tone that's only in the samples' last few bits" {
+  faint = plain.tone(32, 32.0 * F64.epsilon(), 2.0, 8.0).map(sample => 1.0 + sample)
+  expect welch.coherence(faint, faint, 8.0, 1.0).values[2] is not none
 }
 
 expect welch.coherence(plain.noise(40, 1), plain.noise(41, 2), 8.0, 1.0) fails :different_sizes(
@@ -154,6 +159,21 @@ test "eleven separate segments give the textbook's chance threshold" {
   result = welch.coherence(first, second, 100.0, 1.0, Options { overlap: 0.0 })
   expect result.chance_threshold().is_near(1.0 - 0.05.pow(0.1), 1e-6)
   expect result.chance_threshold(95.0) fails :bad_level(_)
+}
+
+test "the chance threshold matches a plain version, at any level and with every option" {
+  options = Options { overlap: 0.75, trend: each(Trend.all), taper: each(Taper.all) }
+  case = Case { rate: 50.0, length: each(3, 4, 5, 32), size: each(40, 100), options }
+  samples = case.samples()
+  result = welch.coherence(samples, samples, case.rate, case.resolution(), options)
+
+  responses = case.spikes().map(spike => plain.fourier(spike, result.values.size / 2))
+  starts = plain.complete_starts(samples, case.length, options.overlap)
+  (mean, variance) = plain.power_moments(responses, starts)
+  for level in [0.5, 0.95, 0.999] {
+    expected = 1.0 - (1.0 - level).pow(1.0 / (mean * mean / variance - 1.0))
+    expect result.chance_threshold(level).is_near(expected, 1e-9)
+  }
 }
 
 // The fraction of frequencies at which unrelated noise passes the 95% threshold.

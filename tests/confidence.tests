@@ -53,11 +53,7 @@ fn compare_with_plain(case: Case) {
   spectrum = welch.spectrum(samples, case.rate, case.resolution(), case.options)
   band = spectrum.confidence_band(0.95)
   weights = plain.weights(case.options.taper.name, case.length)
-  spikes = List.filled_by(case.length, at => {
-    spike = List.filled_by(case.length, t => if t == at { 1.0 } else { 0.0 })
-    plain.tapered(spike, case.options.trend.name, weights)
-  })
-
+  spikes = case.spikes()
   for bin in case.bins() {
     if bin == 0 and case.options.taper is :rectangular and case.options.trend is not :keep {
       expect band[bin].low == 0.0 and band[bin].high == F64.infinity()
@@ -80,6 +76,11 @@ fn compare_with_plain(case: Case) {
 test "a band's limits match a plain version" (choices: Choices) {
   set_time_limit(120s)
   compare_with_plain(choices.short_case())
+}
+
+test "they match it for the shortest segments, where the trend takes most of the power" {
+  options = Options { trend: each(Trend.all), taper: each(Taper.all) }
+  compare_with_plain(Case { rate: 50.0, length: each(3..=8), size: each(8, 30), options })
 }
 
 test "they match it where the middle bins share an answer, with every taper and trend" {
