@@ -16,11 +16,11 @@
 
 ## Other rules that a user would notice
 - A segment has at least 3 samples, so a resolution of half the rate or more is refused.
-- The overlap is rounded down to a whole number of samples.
+- The overlap is rounded down to a whole number of samples. That goes by the product in floats, so 0.29 of 100 samples is 28.
 - Segments stay on a fixed grid from the first sample. They aren't moved to fit between gaps.
 - A band that reaches below 0 or above half the rate is refused, and not trimmed.
 - A band that ends partway through a frequency's bin gets that fraction of its power.
 - Channels of different sizes are refused.
 - For coherence, power that's no more than the samples' rounding error counts as no power.
 - With a rectangular taper, removing the trend empties frequency 0. Its confidence interval then runs from 0 to infinity, and its coherence is none.
-- Samples above about 1e150 can be refused as an overflow. Below about 1e-150, power rounds toward 0 and coherence is none.
+- Samples above about 1e150 can be refused as an overflow, and so can a confidence band or a band's power, though its spectrum was accepted. Below about 1e-150, power rounds toward 0 and coherence is none.
