@@ -10,6 +10,17 @@ pub fn noise(size: Size, seed: u64) -> List<F64> {
   samples
 }
 
+// Separate segments, each with one spike, which takes every position once in each round. Their mean
+// spectrum is exactly the one that `noise` has on average, with none of the chance.
+pub fn average_noise(length: Size, rounds: Size) -> List<F64> {
+  var samples = List.filled(length * length * rounds, 0.0)
+  for segment in 0..length * rounds {
+    samples[segment * length + segment % length] = F64(length).sqrt()
+  }
+
+  samples
+}
+
 // One bin of the discrete Fourier transform, from its definition, as (real, imaginary).
 pub fn fourier(samples: [F64], bin: Int) -> (F64, F64) {
   var re = 0.0, im = 0.0

@@ -5,6 +5,12 @@ import ./cases { Case, Choices }
 
 const trials = 1000
 
+// White noise of variance 1 has a one-sided density of 2 / rate, and half that at the ends. Here
+// the rate is the segments' length.
+fn true_density(length: Size, bin: Size) -> F64 {
+  (if bin == 0 or 2 * bin == length { 1.0 } else { 2.0 }) / F64(length)
+}
+
 // For each bin, the fraction of noisy recordings in which the 90% band holds the true density.
 fn coverage(length: Size, size: Size, options: Options, gaps: [Int]) -> List<F64> {
   var hits = List.filled(length / 2 + 1, 0)
@@ -12,10 +18,8 @@ fn coverage(length: Size, size: Size, options: Options, gaps: [Int]) -> List<F64
     var samples = plain.noise(size, u64(seed))
     for gap in gaps { samples[gap] = F64.nan() }
 
-    // White noise of variance 1 has a one-sided density of 2 / rate, and half that at the ends.
     for bin, interval in welch.spectrum(samples, F64(length), 1.0, options).confidence_band(0.9) {
-      truth = (if bin == 0 or 2 * bin == length { 1.0 } else { 2.0 }) / F64(length)
-      if interval.low <= truth <= interval.high { hits[bin] += 1 }
+      if interval.low <= true_density(length, bin) <= interval.high { hits[bin] += 1 }
     }
   }
 
@@ -33,6 +37,23 @@ test "a 90% band holds the true density 90% of the time, in every bin" {
 
   // The standard error of each fraction is just under 0.01.
   expect covered.filter(fraction => not fraction.is_near(0.9, 0.035)) == []
+}
+
+// The bins whose band misses the true density, for noise that's exactly average.
+fn misses(length: Size, rounds: Size, trend: Trend, taper: Taper, level: F64) -> List<Int> {
+  options = Options { overlap: 0.0, trend, taper }
+  spectrum = welch.spectrum(plain.average_noise(length, rounds), F64(length), 1.0, options)
+  var missed = List<Int>()
+  for bin, interval in spectrum.confidence_band(level) {
+    if not (interval.low <= true_density(length, bin) <= interval.high) { missed.push(bin) }
+  }
+
+  missed
+}
+
+test "a long recording's narrow band allows for what the trend takes past the 12th frequency" {
+  set_time_limit(120s)
+  expect misses(128, 400, :line, :rectangular, 0.2) == []
 }
 
 test "five separate segments get the tables' limits for 10 degrees of freedom" {
