@@ -56,6 +56,14 @@ test "a long recording's narrow band allows for what the trend takes past the 12
   expect misses(128, 400, :line, :rectangular, 0.2) == []
 }
 
+// A 10% band reaches an eighth of a standard error each way. A bias that fits inside it costs a 95%
+// band no more than 0.2% of its coverage.
+test "no band is biased by more than a sliver of its own width, however narrow that is" {
+  set_time_limit(120s)
+  (length, size) = (each(50, 75, 128, 300), each(100_000, 4_000_000))
+  expect misses(length, size / (length * length), each(Trend.all), each(Taper.all), 0.1) == []
+}
+
 test "five separate segments get the tables' limits for 10 degrees of freedom" {
   spectrum = welch.spectrum(plain.noise(500, 1), 100.0, 1.0, Options { overlap: 0.0 })
   bin = each(11, 25, 38)
