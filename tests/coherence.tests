@@ -126,6 +126,13 @@ test "a channel that's stuck or only drifts has no coherence, even with itself" 
   expect welch.coherence(first, second, 1000.0, 1.0, options).values.all(value => value is none)
 }
 
+test "nor do two drifting channels, in segments of a million samples" {
+  set_time_limit(120s)
+  rising = List.filled_by(1_500_000, at => F64(at))
+  falling = rising.map(sample => -0.3 * sample)
+  expect welch.coherence(rising, falling, 1e6, 1.0).values.filter_map(value => value) == []
+}
+
 test "a faint signal on a large offset isn't mistaken for rounding" {
   faint = plain.noise(3000, 1).map(sample => 1e9 + 1e-3 * sample)
   options = Options { trend: each(Trend.mean, Trend.line) }
