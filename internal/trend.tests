@@ -1,3 +1,4 @@
+import math
 import ./plain
 
 fn without(trend: Trend, take samples: List<F64>) -> List<F64> {
