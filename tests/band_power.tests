@@ -45,6 +45,12 @@ test "bands that meet add up to the total power" (choices: Choices, cuts: List<u
   expect total.is_near(spectrum.total_power, 1e-13 * spectrum.total_power)
 }
 
+test "a band can end at the spectrum's own last frequency" {
+  spectrum = welch.spectrum(plain.noise(100, 1), 0.1, 0.1 / 24.0)
+  power = spectrum.band_power(0.0, spectrum.frequencies[12])
+  expect power.is_near(spectrum.total_power, 1e-15)
+}
+
 test "a band that's backward, or outside the spectrum, is refused" {
   spectrum = welch.spectrum(plain.noise(20, 1), 10.0, 1.0)
   (low, high) = each((2.0, 1.0), (-1.0, 1.0), (1.0, 5.1), (F64.nan(), 1.0), (1.0, F64.nan()))
