@@ -48,6 +48,19 @@ expect choose(99, 1.0, 0.1, 0.5).frequencies() == [0.0, 0.1, 0.2, 0.3, 0.4, 0.5]
 expect choose(99, 5.0, 1.0, 0.5).frequencies() == [0.0, 1.0, 2.0]
 expect choose(99, 1.6e308, 4e307, 0.5).frequencies() == [0.0, 4e307, 8e307]
 
+test "frequencies rise from 0, never pass half the rate, and reach it if the length is even" (
+  rate: F64,
+) {
+  if not is_positive(rate.abs()) { return }
+  half_rate = rate.abs() / 2.0
+  for length in 3..=200 {
+    frequencies = Layout { rate: rate.abs(), length, step: 1 }.frequencies()
+    expect frequencies[0] == 0.0 and frequencies.is_sorted()
+    expect frequencies.all(frequency => frequency <= half_rate)
+    if length % 2 == 0 { expect frequencies.last() == half_rate }
+  }
+}
+
 test "the resolution is the coarsest that's as fine as the one wanted" (rate: u16, tenths: u8) {
   wanted = (F64(tenths) + 1.0) / 10.0
   layout = choose(1_000_000, F64(rate) + 100.0, wanted, 0.5)
