@@ -77,5 +77,9 @@ pub fn Layout.frequencies(self) -> List<F64> {
   // Multiplying before dividing gives 0.3 and not 0.30000000000000004. The rate's exponent is set
   // aside so that the product can't overflow.
   (fraction, exponent) = @rate.frexp()
-  List.filled_by(@bin_count(), bin => (F64(bin) * fraction / F64(@length)).ldexp(exponent))
+  List.filled_by(@bin_count(), bin => {
+    // Half the rate has to be exact, since a band can't end above it.
+    if 2 * bin == @length { return @rate / 2.0 }
+    (F64(bin) * fraction / F64(@length)).ldexp(exponent)
+  })
 }
