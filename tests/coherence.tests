@@ -86,6 +86,11 @@ test "one segment is refused, whether the recording is short or gaps took the re
   expect welch.coherence(first, second, 8.0, 1.0) fails :single_segment
 }
 
+test "468 samples hold two segments of 360 that overlap by 0.7" {
+  (first, second) = (plain.noise(468, 1), plain.noise(468, 2))
+  expect welch.coherence(first, second, 360.0, 1.0, Options { overlap: 0.7 }) succeeds
+}
+
 test "channels that are silent in all but one segment don't look perfect" {
   silence = List.filled(80, 0.0)
   (first, second) = (plain.noise(8, 1) + silence, plain.noise(8, 2) + silence)
