@@ -19,6 +19,15 @@ test step_for {
   1000, 0.9999999999999999 => 1
 }
 
+test "an overlap shares what exact arithmetic would, rounded down" {
+  whole = each(3, 7, 100)
+  for part in 0..whole {
+    for length in 3..=1000 {
+      expect step_for(length, F64(part) / F64(whole)) == length - length * part / whole
+    }
+  }
+}
+
 test "a rate or a resolution has to be a finite number above 0" {
   bad = each(0.0, -1.0, F64.nan(), F64.infinity())
   expect choose(100, bad, 1.0, 0.5) fails :bad_rate(_)

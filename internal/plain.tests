@@ -75,9 +75,10 @@ pub fn tapered(segment: [F64], trend: Str, weights: [F64]) -> List<F64> {
   List.filled_by(segment.size, t => (segment[t] - intercept - slope * F64(t)) * weights[t])
 }
 
-// Where the segments that have no gap start.
+// Where the segments that have no gap start, for an overlap of up to six decimal places.
 pub fn complete_starts(samples: [F64], length: Size, overlap: F64) -> List<Int> {
-  step = length - (overlap * F64(length)).to_int_clamped(0, length)
+  millionths = (overlap * 1e6).round().to_int() else panic("the overlap is finite")
+  step = length - length * millionths / 1_000_000
   var starts = List<Int>(), start = 0
   while start + length <= samples.size {
     if samples[start..start + length].all(x => x.is_finite()) { starts.push(start) }
