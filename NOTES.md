@@ -16,7 +16,7 @@
 
 ## Other rules that a user would notice
 - A segment has at least 3 samples, so a resolution of half the rate or more is refused.
-- The overlap is rounded down to a whole number of samples. That goes by the product in floats, so 0.29 of 100 samples is 28.
+- The overlap is rounded down to a whole number of samples. That goes by the number as it was written, so 0.29 of 100 samples is 29.
 - Segments stay on a fixed grid from the first sample. They aren't moved to fit between gaps.
 - A band that reaches below 0 or above half the rate is refused, and not trimmed.
 - A band that ends partway through a frequency's bin gets that fraction of its power.

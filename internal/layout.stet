@@ -5,6 +5,9 @@ import ./problem { Problem }
 // With fewer samples, a straight line would fit them all, and leave nothing to measure.
 const shortest_segment = 3
 
+// A ratio or a product that's within this fraction of a whole number was meant to be that number.
+const rounding = 4.0 * F64.epsilon()
+
 // Segments are `length` samples long, and one starts every `step` samples.
 pub data Layout { rate: F64, length: Size, step: Size }
   where length >= shortest_segment and 1 <= step <= length
@@ -41,8 +44,9 @@ pub fn choose(sample_count: Size, rate: F64, resolution: F64, overlap: F64) -> L
     fail Problem.resolution_too_coarse(rate / F64(shortest_segment))
   }
 
-  // The exact product is below `length`, so the clamp could only ever undo a rounding.
-  shared = (overlap * F64(length)).to_int_clamped(0, length - 1)
+  // This rounds down, but in floats 0.7 * 360 is just under the 252 that was meant. The exact
+  // product is below `length`, so the clamp could only ever undo a rounding.
+  shared = (overlap * F64(length) * (1.0 + rounding)).to_int_clamped(0, length - 1)
   Layout { rate, length, step: length - shared }
 }
 
@@ -52,7 +56,7 @@ fn is_positive(x: F64) -> Bool { x.is_finite() and x > 0.0 }
 // 2.1 / 0.3 is 7.000000000000001, and whoever wrote those numbers meant 7.
 fn round_up(ratio: F64) -> F64 {
   whole = ratio.to_int(0, 1 << 53) else return ratio  // A larger float has no fraction.
-  F64(if ratio - F64(whole) <= 4.0 * F64.epsilon() * F64(whole) { whole } else { whole + 1 })
+  F64(if ratio - F64(whole) <= rounding * F64(whole) { whole } else { whole + 1 })
 }
 
 // The spacing of the frequencies.
