@@ -12,12 +12,13 @@ const rounding = 4.0 * F64.epsilon()
 pub data Layout { rate: F64, length: Size, step: Size }
   where length >= shortest_segment and 1 <= step <= length
 
+spec fn is_in_range(rate: F64, resolution: F64, overlap: F64) -> Bool {
+  0.0 < rate <= F64.max_value() and 0.0 < resolution <= F64.max_value() and 0.0 <= overlap < 1.0
+}
+
 // Says that each number is in range, and that the recording is long enough for the resolution.
 pub spec fn is_valid(sample_count: Size, rate: F64, resolution: F64, overlap: F64) -> Bool {
-  0.0 < rate <= F64.max_value()
-    and 0.0 < resolution <= F64.max_value()
-    and 0.0 <= overlap < 1.0
-    and 3.0 <= rate / resolution <= F64(sample_count)
+  is_in_range(rate, resolution, overlap) and 3.0 <= rate / resolution <= F64(sample_count)
 }
 
 // Chooses the shortest segment that gives the resolution that's wanted, or a finer one.
@@ -28,6 +29,15 @@ pub fn choose(sample_count: Size, rate: F64, resolution: F64, overlap: F64) -> L
   claim if succeeds and sample_count <= 1 << 48 {
     F64(result.length - 1) <= rate / resolution <= F64(result.length) * (1.0 + 1e-14)
   }
+
+  // Neighbors share `overlap` of their samples, rounded down.
+  claim if succeeds and sample_count <= 1 << 48 {
+    (shared, wanted) = (result.length - result.step, overlap * F64(result.length))
+    F64(shared) <= wanted * (1.0 + 1e-14) and (wanted < F64(shared + 1) or result.step == 1)
+  }
+
+  // A number that's out of range is refused.
+  claim if succeeds { is_in_range(rate, resolution, overlap) }
 
   // No list is longer than 2^48, and a float holds every whole number up to there.
   claim if sample_count <= 1 << 48 and is_valid(sample_count, rate, resolution, overlap) {
