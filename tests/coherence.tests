@@ -173,9 +173,8 @@ test "eleven separate segments give the textbook's chance threshold" {
   expect result.chance_threshold(95.0) fails :bad_level(_)
 }
 
-test "the chance threshold matches a plain version, at any level and with every option" {
-  options = Options { overlap: 0.75, trend: each(Trend.all), taper: each(Taper.all) }
-  case = Case { rate: 50.0, length: each(3, 4, 5, 32), size: each(40, 100), options }
+fn compare_threshold_with_plain(case: Case) {
+  options = case.options
   samples = case.samples()
   result = welch.coherence(samples, samples, case.rate, case.resolution(), options)
 
@@ -186,6 +185,22 @@ test "the chance threshold matches a plain version, at any level and with every 
     expected = 1.0 - (1.0 - level).pow(1.0 / (mean * mean / variance - 1.0))
     expect result.chance_threshold(level).is_near(expected, 1e-9)
   }
+}
+
+test "the chance threshold matches a plain version, at any level and with every option" {
+  options = Options { overlap: 0.75, trend: each(Trend.all), taper: each(Taper.all) }
+  case = Case { rate: 50.0, length: each(3, 4, 5, 32), size: each(40, 100), options }
+  compare_threshold_with_plain(case)
+}
+
+test "skipped segments don't lower the chance threshold" {
+  compare_threshold_with_plain(Case { rate: 50.0, length: 32, size: 300, gaps: [40, 100, 250] })
+}
+
+test "nor do hundreds of segments that are one sample apart" {
+  set_time_limit(120s)
+  options = Options { overlap: 0.999, taper: :rectangular }
+  compare_threshold_with_plain(Case { rate: 50.0, length: 300, size: 620, options })
 }
 
 // The fraction of frequencies at which unrelated noise passes the 95% threshold.
