@@ -1,6 +1,8 @@
 # Notes
 
 ## Open questions about the spec
+- **Should coherence be refused when it nearly comes from a single segment?** Here a segment counts if it has any power above rounding error. So 550 samples of unrelated noise, padded with zeros and cut into segments of 1,000, get a coherence of 0.999, far above the chance threshold. Two segments that are one sample apart get 0.999 too, though there the threshold is 1. The alternative is to give none where one segment has most of the power. That needs a cutoff, and would also hide a real one-off event, such as a hammer blow.
+- **How faint a signal should coherence measure on a large offset?** Here a frequency is none if the samples' rounding error could fill it, supposing that all of the error fell there. So noise of 1e-6 on an offset of 1e7 has values in segments of 100 samples, and almost none in segments of 100,000. A lower floor would keep those, but could make two drifting sensors look related.
 - **What marks a missing sample?** The spec doesn't say. Here it's NaN, and an infinity counts too. A recording that marks its gaps another way, such as -999, has to be converted first.
 - **Is "resolution" the spacing of the frequencies, or the width of the taper's peak?** Here it's the spacing. With the default taper, two tones have to be about three such steps apart to show as two peaks.
 - **What is the "mean energy" of a tapered segment?** Here it's the sum of its squared samples, after its trend is removed and it's tapered, divided by the sum of the taper's squared weights. That's what makes a sine of amplitude A total A²/2 under every taper.
@@ -21,6 +23,7 @@
 - A band that reaches below 0 or above half the rate is refused, and not trimmed.
 - A band that ends partway through a frequency's bin gets that fraction of its power.
 - Channels of different sizes are refused.
+- With `trend: :keep`, an offset is power, so two stuck sensors are coherent at up to three of the lowest frequencies.
 - For coherence, power that's no more than the samples' rounding error counts as no power.
 - With a rectangular taper, removing the trend empties frequency 0. Its confidence interval then runs from 0 to infinity, and its coherence is none.
 - Samples above about 1e150 can be refused as an overflow, and so can a confidence band or a band's power, though its spectrum was accepted. Below about 1e-150, power rounds toward 0 and coherence is none.
