@@ -1,0 +1,69 @@
+// Coherence is none at a frequency where one segment holds over 90% of both channels' power.
+
+import math { tau }
+import welch { Coherence, Options }
+import ../internal/plain
+
+// A 2 Hz cosine at a rate of 8, with one second at each amplitude.
+fn tone(amplitudes: [F64]) -> List<F64> {
+  amplitudes.flat_map(a => [a, 0.0, -a, 0.0, a, 0.0, -a, 0.0])
+}
+
+// Each second is a segment, and is transformed just as it is.
+fn by_seconds(first: [F64], second: [F64]) -> Coherence {
+  options = Options { overlap: 0.0, trend: :keep, taper: :rectangular }
+  welch.coherence(first, second, 8.0, 1.0, options)
+}
+
+fn is_about(value: F64?, expected: F64) -> Bool {
+  value is some(found) and found.is_near(expected, 1e-12)
+}
+
+test "unrelated noise that's padded with zeros doesn't look coherent" {
+  padding = List.filled(1450, 0.0)
+  (first, second) = (plain.noise(550, 1) + padding, plain.noise(550, 2) + padding)
+  values = welch.coherence(first, second, 1000.0, 1.0).values
+  expect values.size == 501
+  expect values.count(value => value is none) >= 490
+}
+
+test "a segment with 90.6% of the power leaves no value, and is still listed as used" {
+  samples = each(tone([3.1, 1.0]), tone([1.0, 3.1]))
+  result = by_seconds(samples, samples)
+  expect result.values[2] is none
+  expect result.segments.map(segment => segment.is_used()) == [true, true]
+}
+
+test "one with 89.4% leaves the value alone" {
+  samples = tone([2.9, 1.0])
+  expect is_about(by_seconds(samples, samples).values[2], 1.0)
+}
+
+test "so does one that dominates only one channel" {
+  (uneven, even) = (tone([4.0, 1.0]), tone([1.0, 1.0]))
+  expect is_about(by_seconds(uneven, even).values[2], 25.0 / 34.0)
+  expect is_about(by_seconds(even, uneven).values[2], 25.0 / 34.0)
+}
+
+test "so do two segments that dominate one channel each" {
+  expect is_about(by_seconds(tone([4.0, 1.0]), tone([1.0, 4.0])).values[2], 64.0 / 289.0)
+}
+
+test "a skipped segment has no share of either channel's power" {
+  first = tone([4.0, 1.0, 4.0])
+  var second = tone([4.0, 1.0, 4.0])
+  expect is_about(by_seconds(first, second).values[2], 1.0)
+
+  second[20] = F64.nan()
+  result = by_seconds(first, second)
+  expect result.segments[2].status == :skipped(20)
+  expect result.values[2] is none
+}
+
+test "each frequency is judged alone" {
+  steady = List.filled_by(16, at => (tau * F64(at) / 8.0).cos())
+  samples = plain.mix(tone([4.0, 1.0]), steady)
+  values = by_seconds(samples, samples).values
+  expect is_about(values[1], 1.0)
+  expect values[2] is none
+}
