@@ -42,6 +42,16 @@ pub spec fn count_with_power(analyses: [Analysis], bin: Int) -> Int {
   analyses.count(analysis => analysis.power(bin) > 0.0)
 }
 
+// Says that the analysis at `at` holds more than 90% of one bin's power.
+pub spec fn dominates(analyses: [Analysis], at: Int, bin: Int) -> Bool {
+  0 <= at < analyses.size and analyses[at].power(bin) > 0.9 * power_sum(analyses, bin)
+}
+
+// Says that one and the same segment dominates a bin in both channels.
+pub spec fn is_dominated(first: [Analysis], second: [Analysis], bin: Int) -> Bool {
+  any at in 0..first.size { dominates(first, at, bin) and dominates(second, at, bin) }
+}
+
 // One bin of the cross spectrum, added up over pairs of analyses.
 pub spec fn cross_sum(first: [Analysis], second: [Analysis], bin: Int) -> Complex {
   x = first.last() else return complex.zero

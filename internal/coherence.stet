@@ -1,6 +1,8 @@
 // How closely one channel follows another at each frequency.
 
-import ./analysis { Analysis, coherence_of, count_with_power, covers_used, cross_sum, power_sum }
+import ./analysis {
+  Analysis, coherence_of, count_with_power, covers_used, cross_sum, is_dominated, power_sum,
+}
 import ./analyzer { Analyzer }
 import ./complex { Complex }
 import ./confidence
@@ -28,6 +30,9 @@ pub type Coherence {
   claim @values.size == @frequencies.size == @layout.bin_count()
   claim every bin, value in @values {
     if value is some(found) { is_drawn_from(found, @first, @second, bin) }
+  }
+  claim every bin, value in @values {
+    if is_dominated(@first, @second, bin) { value is none }
   }
 
 // Code can't compare what only proofs see, so this leaves that out.

@@ -17,15 +17,40 @@ fn plain_coherence(first: [List<F64>], second: [List<F64>], bin: Int) -> F64 {
   (re * re + im * im) / (xx * yy)
 }
 
+// Each segment's share of a channel's power in one bin.
+fn plain_shares(segments: [List<F64>], bin: Int) -> List<F64> {
+  powers = segments.map(segment => {
+    (re, im) = plain.fourier(segment, bin)
+    re * re + im * im
+  })
+
+  total = math.sum(powers)
+  powers.map(power => power / total)
+}
+
+// Whether one and the same segment holds more than `share` of both channels' power in one bin.
+fn is_plainly_dominated(first: [List<F64>], second: [List<F64>], bin: Int, share: F64) -> Bool {
+  (x, y) = (plain_shares(first, bin), plain_shares(second, bin))
+  for at in 0..x.size {
+    if x[at] > share and y[at] > share { return true }
+  }
+
+  false
+}
+
 fn compare_with_plain(case: Case, second_gap: u8?) {
   first = case.samples()
   var second = plain.noise(first.size, case.seed +% 1)
   if second_gap is some(gap) { second[Int(gap) % second.size] = F64.infinity() }
+  compare_channels(case, first, second)
+}
 
+// The package is given each channel times its unit, which shouldn't change any answer.
+fn compare_channels(case: Case, first: [F64], second: [F64], units: (F64, F64) = (1.0, 1.0)) {
   starts = plain.complete_starts(plain.mix(first, second), case.length, case.options.overlap)
   result = welch.coherence(
-    first,
-    second,
+    first.map(sample => sample * units.0),
+    second.map(sample => sample * units.1),
     case.rate,
     case.resolution(),
     case.options,
@@ -45,8 +70,11 @@ fn compare_with_plain(case: Case, second_gap: u8?) {
     // With no taper, removing the mean leaves nothing at frequency 0.
     if bin == 0 and case.options.taper is :rectangular and case.options.trend is not :keep {
       expect value is none
+    } else if value is some(found) {
+      expect found.is_near(plain_coherence(x, y, bin), 1e-9)
+      expect not is_plainly_dominated(x, y, bin, 0.9 + 1e-9)
     } else {
-      expect value is some(found) and found.is_near(plain_coherence(x, y, bin), 1e-9)
+      expect is_plainly_dominated(x, y, bin, 0.9 - 1e-9)
     }
   }
 }
@@ -61,6 +89,29 @@ test "it matches for long segments" (choices: Choices, second_gap: u8?) {
 }
 
 test "it matches at real sizes and rates" { compare_with_plain(each(real_cases), none) }
+
+type Exponent = Int where -130 <= it <= 130
+
+// Makes one segment's length of the samples `gain` times as loud.
+fn with_burst(take samples: List<F64>, case: Case, position: u8, gain: u8) -> List<F64> {
+  start = Int(position) % (samples.size - case.length + 1)
+  for edit sample in samples[start..start + case.length] { sample *= 1.0 + F64(gain) }
+  samples
+}
+
+test "it matches when each channel has a burst, wherever that is and whatever the units" (
+  choices: Choices,
+  position: u8,
+  other_position: u8?,
+  gains: (u8, u8),
+  exponents: (Exponent, Exponent),
+) {
+  case = choices.short_case()
+  first = with_burst(case.samples(), case, position, gains.0)
+  noise = plain.noise(first.size, case.seed +% 1)
+  second = with_burst(noise, case, other_position else position, gains.1)
+  compare_channels(case, first, second, (10.0.pow(F64(exponents.0)), 10.0.pow(F64(exponents.1))))
+}
 
 test "a scaled copy is perfectly coherent, in any units" {
   first = plain.noise(200, 1).map(sample => sample * 1e100)
