@@ -1,7 +1,6 @@
 # Notes
 
 ## Open questions about the spec
-- **Should coherence be refused when it nearly comes from a single segment?** Here a segment counts if it has any power above rounding error. So 550 samples of unrelated noise, padded with zeros and cut into segments of 1,000, get a coherence of 0.999, far above the chance threshold. Two segments that are one sample apart get 0.999 too, though there the threshold is 1. The alternative is to give none where one segment has most of the power. That needs a cutoff, and would also hide a real one-off event, such as a hammer blow.
 - **How faint a signal should coherence measure on a large offset?** Here a frequency is none if the samples' rounding error could fill it, supposing that all of the error fell there. So noise of 1e-6 on an offset of 1e7 has values in segments of 100 samples, and almost none in segments of 100,000. A lower floor would keep those, but could make two drifting sensors look related.
 - **What marks a missing sample?** The spec doesn't say. Here it's NaN, and an infinity counts too. A recording that marks its gaps another way, such as -999, has to be converted first.
 - **Is "resolution" the spacing of the frequencies, or the width of the taper's peak?** Here it's the spacing. With the default taper, two tones have to be about three such steps apart to show as two peaks.
@@ -15,6 +14,8 @@
 5. A 95% confidence band holds the true density of steady noise about 95% of the time, even when segments overlap or are skipped.
 6. Neighboring frequency bands add up: no power is counted twice or lost between them.
 7. I never get a NaN or an overflowed number as my power, confidence limit or coherence. I get a refusal that says why.
+8. I never get a coherence value at a frequency where one segment holds more than 90% of both channels' power, whatever their units. A share that's within rounding of 90% may go either way.
+9. Where both channels have real power in two segments or more, and no segment dominates both, I get the coherence of all the used segments.
 
 ## Other rules that a user would notice
 - A segment has at least 3 samples, so a resolution of half the rate or more is refused.

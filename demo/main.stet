@@ -47,7 +47,7 @@ fn main() {
     verdict = match coherence.values[bin] {
       some(value) if value > threshold => "{value.to_fixed(2)}  follows the motor"
       some(value) => value.to_fixed(2)
-      none => "no signal"
+      none => "can't tell"
     }
 
     Console.print(

@@ -8,7 +8,7 @@ pub spec data Analysis { samples: List<F64>, bins: List<Complex> }
 
 pub spec fn Analysis.bin(self, bin: Int) -> Complex { @bins.get(bin) else complex.zero }
 
-spec fn Analysis.power(self, bin: Int) -> F64 {
+pub spec fn Analysis.power(self, bin: Int) -> F64 {
   value = @bin(bin)
   value.re * value.re + value.im * value.im
 }
@@ -42,9 +42,14 @@ pub spec fn count_with_power(analyses: [Analysis], bin: Int) -> Int {
   analyses.count(analysis => analysis.power(bin) > 0.0)
 }
 
-// Says that the analysis at `at` holds more than 90% of one bin's power.
-pub spec fn dominates(analyses: [Analysis], at: Int, bin: Int) -> Bool {
-  0 <= at < analyses.size and analyses[at].power(bin) > 0.9 * power_sum(analyses, bin)
+// Says that the analysis at `at` holds more than 90% of one bin's power, and so more than any
+// other. The prover can't work out the second from the first, for powers of every size.
+spec fn dominates(analyses: [Analysis], at: Int, bin: Int) -> Bool {
+  0 <= at < analyses.size
+    and analyses[at].power(bin) > 0.9 * power_sum(analyses, bin)
+    and every other, analysis in analyses {
+      other == at or analysis.power(bin) < analyses[at].power(bin)
+    }
 }
 
 // Says that one and the same segment dominates a bin in both channels.

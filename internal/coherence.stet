@@ -12,6 +12,9 @@ import ./problem { Problem }
 import ./scatter { Model }
 import ./segments { Segment, is_marked_right, lists_all }
 
+// A segment dominates a channel at a frequency if it holds more than this share of the power there.
+const dominant_share = 0.9
+
 pub type Coherence {
   pub readonly layout: Layout,
   pub readonly options: Options,
@@ -20,7 +23,7 @@ pub type Coherence {
 
   // The magnitude-squared coherence at each frequency, from 0 for unrelated channels to 1 where one
   // is a filtered copy of the other. It's none where a channel has power in fewer than two
-  // segments.
+  // segments, or one segment holds more than 90% of the power in both channels.
   pub readonly values: List<F64?>,
 
   first: ProofOnly<List<Analysis>>,
@@ -28,12 +31,7 @@ pub type Coherence {
 }
   claim @segments.count(segment => segment.status is :used) >= 2
   claim @values.size == @frequencies.size == @layout.bin_count()
-  claim every bin, value in @values {
-    if value is some(found) { is_drawn_from(found, @first, @second, bin) }
-  }
-  claim every bin, value in @values {
-    if is_dominated(@first, @second, bin) { value is none }
-  }
+  claim every bin, value in @values { is_right(value, @first, @second, bin) }
 
 // Code can't compare what only proofs see, so this leaves that out.
 pub Coherence is Equal {
@@ -43,6 +41,12 @@ pub Coherence is Equal {
       and @segments == other.segments
       and @frequencies == other.frequencies
       and @values == other.values
+  }
+}
+
+spec fn is_right(value: F64?, first: [Analysis], second: [Analysis], bin: Int) -> Bool {
+  if value is some(found) {
+    is_drawn_from(found, first, second, bin) and not is_dominated(first, second, bin)
   }
 }
 
@@ -76,19 +80,12 @@ pub fn estimate(
   if used_count == 1 { fail Problem.single_segment }
 
   totals = add_up(first, second, listed, layout, options)
-  var values = List<F64?>()
-  for bin, cross in totals.cross {
-    invariant values.size == bin
-
-    values.push(ratio(cross.magnitude(), totals.first.tallies[bin], totals.second.tallies[bin]))
-  }
-
   Coherence {
     layout,
     options,
     segments: listed,
     frequencies: layout.frequencies(),
-    values,
+    values: totals.values(),
     first: totals.first.analyses,
     second: totals.second.analyses,
   }
@@ -110,11 +107,40 @@ type Channel { tallies: List<Tally>, analyses: ProofOnly<List<Analysis>> = proof
   claim every bin, tally in @tallies { tally.live_segments <= count_with_power(@analyses, bin) }
   claim every tally in @tallies { tally.is_consistent() }
 
-type Totals { first: Channel, second: Channel, cross: List<Complex> }
-  claim @first.tallies.size == @second.tallies.size == @cross.size
+// Each channel's power in one bin of one segment.
+data Powers { first: F64 = 0.0, second: F64 = 0.0 }
+
+type Totals {
+  first: Channel,
+  second: Channel,
+  cross: List<Complex>,
+
+  // For each bin, the segment where the first channel is loudest. No other can dominate both.
+  loudest: List<Powers>,
+}
+  claim @first.tallies.size == @second.tallies.size == @cross.size == @loudest.size
   claim every bin, sum in @cross {
     identical(sum, cross_sum(@first.analyses, @second.analyses, bin))
   }
+  claim @first.analyses.size == @second.analyses.size
+  claim every bin, loudest in @loudest {
+    is_loudest(loudest, @first.analyses, @second.analyses, bin)
+  }
+
+spec fn Powers.is_from(self, first: [Analysis], second: [Analysis], at: Int, bin: Int) -> Bool {
+  0 <= at < first.size
+    and at < second.size
+    and identical(@first, first[at].power(bin))
+    and identical(@second, second[at].power(bin))
+}
+
+// Says that `loudest` is from a segment where the first channel has most power, if it has any.
+spec fn is_loudest(loudest: Powers, first: [Analysis], second: [Analysis], bin: Int) -> Bool {
+  loudest.first >= 0.0
+    and (loudest.first == 0.0
+      or any at in 0..first.size { loudest.is_from(first, second, at, bin) })
+    and every analysis in first { not (analysis.power(bin) > loudest.first) }
+}
 
 fn add_up(
   first: [F64],
@@ -135,6 +161,7 @@ fn add_up(
     first: silent,
     second: silent,
     cross: List.filled(layout.bin_count(), complex.zero),
+    loudest: List.filled(layout.bin_count(), Powers {}),
   }
 
   var analyzer = Analyzer(layout.length, options)
@@ -170,6 +197,8 @@ fn Totals.add(
   @second.add(second, edit analyzer)
   for bin, edit sum in @cross {
     sum = sum.plus(first_bins[bin].conjugate().times(analyzer.bins[bin]))
+    powers = Powers { first: first_bins[bin].power(), second: analyzer.bins[bin].power() }
+    if powers.first > @loudest[bin].first { @loudest[bin] = powers }
   }
 }
 
@@ -198,7 +227,23 @@ fn Channel.add(edit self, segment: [F64], edit analyzer: Analyzer) {
   @analyses = proof_only(@analyses + [analyzer.latest()])
 }
 
-fn ratio(cross: F64, first: Tally, second: Tally) -> F64? {
+fn Totals.values(self) -> List<F64?> {
+  claim if succeeds { result.size == @cross.size } else { fails :overflow }
+  claim if succeeds {
+    every bin, value in result { is_right(value, @first.analyses, @second.analyses, bin) }
+  }
+
+  var values = List<F64?>()
+  for bin, cross in @cross {
+    invariant values.size == bin
+
+    values.push(ratio(cross.magnitude(), @first.tallies[bin], @second.tallies[bin], @loudest[bin]))
+  }
+
+  values
+}
+
+fn ratio(cross: F64, first: Tally, second: Tally, loudest: Powers) -> F64? {
   proved require first.is_consistent() and second.is_consistent()
 
   claim if succeeds and result is some(value) { 0.0 <= value <= 1.0 }
@@ -210,6 +255,12 @@ fn ratio(cross: F64, first: Tally, second: Tally) -> F64? {
   // A ratio of rounding errors means nothing. And two channels that wake up for just one segment
   // would look perfect, however many silent segments surround it.
   if first.live_segments < 2 or second.live_segments < 2 { return none }
+
+  // They'd look nearly perfect if the other segments were only much fainter.
+  if loudest.first > dominant_share * first.power
+      and loudest.second > dominant_share * second.power {
+    return none
+  }
 
   // Dividing twice avoids a product that could overflow. Only rounding can take this above 1.
   magnitude = cross / first.power.sqrt() / second.power.sqrt()

@@ -158,8 +158,12 @@ test "each channel needs power in two segments, whatever the other has" {
   (first_live, second_live) = (each(0..=4), each(0..=4))
   (first, second) = (fading(first_live, 1), fading(second_live, 2))
   result = welch.coherence(first, second, 8.0, 1.0, Options { overlap: 0.0 })
-  expect result.values.count(value => value is not none)
-    == if first_live >= 2 and second_live >= 2 { 5 } else { 0 }
+
+  case = Case { rate: 8.0, length: 8, size: 32 }
+  (x, y) = (case.tapered(first, [0, 8, 16, 24]), case.tapered(second, [0, 8, 16, 24]))
+  expect result.values.map(value => value is not none) == List.filled_by(5, bin => {
+    first_live >= 2 and second_live >= 2 and not is_plainly_dominated(x, y, bin, 0.9)
+  })
 }
 
 test "the segments that have power are counted for each frequency" {
