@@ -3,8 +3,9 @@
 import ./complex { Complex }
 import ./segments { Segment }
 
-// The samples that an Analyzer was given, and the spectrum that it made of them.
-pub spec data Analysis { samples: List<F64>, bins: List<Complex> }
+// The samples that an Analyzer was given, the spectrum that it made of them, and the power in a bin
+// that it puts down to rounding.
+pub spec data Analysis { samples: List<F64>, bins: List<Complex>, floor: F64 }
 
 pub spec fn Analysis.bin(self, bin: Int) -> Complex { @bins.get(bin) else complex.zero }
 
@@ -42,19 +43,28 @@ pub spec fn count_with_power(analyses: [Analysis], bin: Int) -> Int {
   analyses.count(analysis => analysis.power(bin) > 0.0)
 }
 
-// Says that the analysis at `at` holds more than 90% of one bin's power, and so more than any
-// other. The prover can't work out the second from the first, for powers of every size.
+pub spec fn count_above_floor(analyses: [Analysis], bin: Int) -> Int {
+  analyses.count(analysis => analysis.power(bin) > analysis.floor)
+}
+
+// Says that the analysis at `at` holds more than 90% of one bin's power.
 spec fn dominates(analyses: [Analysis], at: Int, bin: Int) -> Bool {
-  0 <= at < analyses.size
-    and analyses[at].power(bin) > 0.9 * power_sum(analyses, bin)
-    and every other, analysis in analyses {
-      other == at or analysis.power(bin) < analyses[at].power(bin)
-    }
+  0 <= at < analyses.size and analyses[at].power(bin) > 0.9 * power_sum(analyses, bin)
 }
 
 // Says that one and the same segment dominates a bin in both channels.
 pub spec fn is_dominated(first: [Analysis], second: [Analysis], bin: Int) -> Bool {
   any at in 0..first.size { dominates(first, at, bin) and dominates(second, at, bin) }
+}
+
+// This adds that the segment has more power than any other. A share above 90% implies that, but the
+// prover can't follow the arithmetic for powers of every size.
+pub spec fn is_dominated_by_loudest(first: [Analysis], second: [Analysis], bin: Int) -> Bool {
+  any at in 0..first.size {
+    dominates(first, at, bin) and dominates(second, at, bin) and every other, analysis in first {
+      other == at or analysis.power(bin) < first[at].power(bin)
+    }
+  }
 }
 
 // One bin of the cross spectrum, added up over pairs of analyses.

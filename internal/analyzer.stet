@@ -19,10 +19,13 @@ pub type Analyzer {
 }
   claim @length() >= 2 and @bins.size == @length() / 2 + 1
   claim @tapered.size == @fourier.length == @length()
+  claim @source.size <= @length()
 
 pub fn Analyzer.length(self) -> Size { @weights.size }
 
-pub spec fn Analyzer.latest(self) -> Analysis { Analysis { samples: @source, bins: @bins } }
+pub spec fn Analyzer.latest(self) -> Analysis {
+  Analysis { samples: @source, bins: @bins, floor: @rounding_floor(@source) }
+}
 
 pub fn Analyzer.new(length: Size, options: Options) -> Analyzer {
   require length >= 2

@@ -1,7 +1,8 @@
 // How closely one channel follows another at each frequency.
 
 import ./analysis {
-  Analysis, coherence_of, count_with_power, covers_used, cross_sum, is_dominated, power_sum,
+  Analysis, coherence_of, count_above_floor, count_with_power, covers_used, cross_sum, is_dominated,
+  is_dominated_by_loudest, power_sum,
 }
 import ./analyzer { Analyzer }
 import ./complex { Complex }
@@ -44,10 +45,13 @@ pub Coherence is Equal {
   }
 }
 
+// Says when a bin has a value, and what that is.
 spec fn is_right(value: F64?, first: [Analysis], second: [Analysis], bin: Int) -> Bool {
-  if value is some(found) {
-    is_drawn_from(found, first, second, bin) and not is_dominated(first, second, bin)
-  }
+  is_live = count_above_floor(first, bin) >= 2 and count_above_floor(second, bin) >= 2
+  found = value else return not is_live or is_dominated(first, second, bin)
+  is_live
+    and not is_dominated_by_loudest(first, second, bin)
+    and is_drawn_from(found, first, second, bin)
 }
 
 // Says that `value` is the coherence in one bin, and doesn't rest on a single segment of a channel.
@@ -105,6 +109,9 @@ spec fn Tally.is_consistent(self) -> Bool {
 type Channel { tallies: List<Tally>, analyses: ProofOnly<List<Analysis>> = proof_only([]) }
   claim every bin, tally in @tallies { identical(tally.power, power_sum(@analyses, bin)) }
   claim every bin, tally in @tallies { tally.live_segments <= count_with_power(@analyses, bin) }
+  claim every bin, tally in @tallies {
+    tally.live_segments == min(count_above_floor(@analyses, bin), 2)
+  }
   claim every tally in @tallies { tally.is_consistent() }
 
 // Each channel's power in one bin of one segment.
