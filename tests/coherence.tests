@@ -204,6 +204,32 @@ test "nor is a tone that's only in the samples' last few bits" {
   expect welch.coherence(faint, faint, 8.0, 1.0).values[2] is not none
 }
 
+// A tone at a quarter of the rate, on an offset of 1. Its amplitude is `ulps` in the last place.
+fn ripple(size: Size, ulps: F64) -> List<F64> {
+  cycle = [1.0 + ulps * F64.epsilon(), 1.0, 1.0 - ulps * F64.epsilon(), 1.0]
+  List.filled_by(size, at => cycle[at % 4])
+}
+
+test "a tone of 10 units in the last place has a value, and one of 6 is put down to rounding" {
+  (above, below) = (ripple(32, 10.0), ripple(32, 6.0))
+  expect welch.coherence(above, above, 8.0, 1.0).values[2] is some(value)
+    and value.is_near(1.0, 1e-12)
+  expect welch.coherence(below, below, 8.0, 1.0).values[2] is none
+}
+
+// Errors of 4 units in every sample could fill a bin as much as a tone of 8 does.
+test "the rounding floor is between tones of 7 and 9, for any length, options and units" {
+  length = each(16, 100, 4096)
+  options = Options { trend: each(Trend.all), taper: each(Taper.all) }
+  unit = each(1.0, -1.0, 1.0.ldexp(400), 1.0.ldexp(-400))
+  above = ripple(3 * length, 9.0).map(sample => sample * unit)
+  below = ripple(3 * length, 7.0).map(sample => sample * unit)
+  for (first, second) in [(above, above), (above, below), (below, above)] {
+    value = welch.coherence(first, second, F64(length), 1.0, options).values[length / 4]
+    expect (value is not none) == (first == above and second == above)
+  }
+}
+
 expect welch.coherence(plain.noise(40, 1), plain.noise(41, 2), 8.0, 1.0) fails :different_sizes(
   40,
   41,
