@@ -76,7 +76,7 @@ pub fn Layout.resolution(self) -> F64 { @rate / F64(@length) }
 pub fn Layout.bin_count(self) -> Size { @length / 2 + 1 }
 
 // The bin that's nearest to a position, which is measured in bins.
-pub fn Layout.nearest_bin(self, position: F64) -> Size {
+internal fn Layout.nearest_bin(self, position: F64) -> Size {
   claim result < @bin_count()
 
   position.round().to_int_clamped(0, @bin_count() - 1)
