@@ -1,10 +1,7 @@
 # Notes
 
 ## Open questions about the spec
-- **How faint a signal should coherence measure on a large offset?** Here a frequency is none if the samples' rounding error could fill it, supposing that all of the error fell there. So noise of 1e-6 on an offset of 1e7 has values in segments of 100 samples, and almost none in segments of 100,000. A lower floor would keep those, but could make two drifting sensors look related.
-- **What marks a missing sample?** The spec doesn't say. Here it's NaN, and an infinity counts too. A recording that marks its gaps another way, such as -999, has to be converted first.
-- **Is "resolution" the spacing of the frequencies, or the width of the taper's peak?** Here it's the spacing. With the default taper, two tones have to be about three such steps apart to show as two peaks.
-- **What is the "mean energy" of a tapered segment?** Here it's the sum of its squared samples, after its trend is removed and it's tapered, divided by the sum of the taper's squared weights. That's what makes a sine of amplitude A total A²/2 under every taper.
+None.
 
 ## Rules that must always hold
 1. Every segment is listed, as used or as skipped.
@@ -18,6 +15,9 @@
 9. Where both channels have real power in two segments or more, and no segment dominates both, I get the coherence of all the used segments.
 
 ## Other rules that a user would notice
+- NaN or an infinity marks a missing sample. A recording that marks its gaps another way, such as -999, has to be converted first.
+- Resolution is the spacing of the frequencies. With the default taper, two tones have to be about three such steps apart to show as two peaks.
+- A tapered segment's mean energy is the sum of its squared samples, after its trend is removed and it's tapered, divided by the sum of the taper's squared weights. So a sine of amplitude A totals A²/2 under every taper.
 - A segment has at least 3 samples, so a resolution of half the rate or more is refused.
 - The overlap is rounded down to a whole number of samples. That goes by the number as it was written, so 0.29 of 100 samples is 29.
 - Segments stay on a fixed grid from the first sample. They aren't moved to fit between gaps.
@@ -25,6 +25,6 @@
 - A band that ends partway through a frequency's bin gets that fraction of its power.
 - Channels of different sizes are refused.
 - With `trend: :keep`, an offset is power, so two stuck sensors are coherent at up to three of the lowest frequencies.
-- For coherence, power that's no more than the samples' rounding error counts as no power.
+- For coherence, power that's no more than the samples' rounding error doesn't count toward the two segments that a channel needs. That floor supposes that all of the error falls at one frequency, since a missing value is better than a false one. So noise of 1e-6 on an offset of 1e7 has values in segments of 100 samples, and almost none in segments of 100,000.
 - With a rectangular taper, removing the trend empties frequency 0. Its confidence interval then runs from 0 to infinity, and its coherence is none.
 - Samples above about 1e150 can be refused as an overflow, and so can a confidence band or a band's power, though its spectrum was accepted. Below about 1e-150, power rounds toward 0 and coherence is none.
