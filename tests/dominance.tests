@@ -67,3 +67,12 @@ test "each frequency is judged alone" {
   expect is_about(values[1], 1.0)
   expect values[2] is none
 }
+
+test "the rule holds in units that nearly overflow or underflow" {
+  (first_unit, second_unit) = (each(1e-153, 1e153), each(1e-153, 1e153))
+  amplitude = each(2.9, 3.1)
+  first = tone([amplitude * first_unit, first_unit])
+  second = tone([amplitude * second_unit, second_unit])
+  value = by_seconds(first, second).values[2]
+  expect if amplitude > 3.0 { value is none } else { is_about(value, 1.0) }
+}
