@@ -7,12 +7,17 @@ None.
 1. Every segment is listed, as used or as skipped.
 2. No segment that's used contains a missing sample, and none is skipped unless it does.
 3. Total power matches the tapered segments' mean energy, within rounding.
-4. Coherence from a single segment is refused.
+4. Coherence from a single segment is refused, and so is a frequency response.
 5. A 95% confidence band holds the true density of steady noise about 95% of the time, even when segments overlap or are skipped.
 6. Neighboring frequency bands add up: no power is counted twice or lost between them.
-7. I never get a NaN or an overflowed number as my power, confidence limit or coherence. I get a refusal that says why.
+7. I never get a NaN or an overflowed number as my power, confidence limit or coherence, or in a frequency response. I get a refusal that says why.
 8. I never get a coherence value at a frequency where one segment holds more than 90% of both channels' power, whatever their units. A share that's within rounding of 90% may go either way.
 9. Where both channels have real power in two segments or more, and no segment dominates both, I get the coherence of all the used segments.
+10. A frequency response has the segments, frequencies, layout, coherence values and chance threshold that coherence has. It refuses whatever coherence refuses, for the same reason.
+11. I get a gain and a phase exactly where I get a coherence value.
+12. A band's explained, unexplained and undecided parts are never negative, and add up to the second channel's power in that band over the used segments, within rounding. Each part adds up over neighboring bands.
+13. At 95%, the gain's limits and the phase's margin each hold the true value about 95% of the time, even when segments overlap or are skipped. That supposes steady Gaussian noise that's added to the output. They may be cautious where coherence is low or segments are few, and rough at the two frequencies at each end.
+14. The gain's limits include the estimate and are never negative, and the margin is from 0 to π. A higher level never narrows either. Where coherence isn't above the chance threshold for that level, the low gain is 0 and the margin is π.
 
 ## Other rules that a user would notice
 - NaN or an infinity marks a missing sample. A recording that marks its gaps another way, such as -999, has to be converted first.
@@ -28,3 +33,5 @@ None.
 - For coherence, power that's no more than the samples' rounding error doesn't count toward the two segments that a channel needs. That floor supposes that all of the error falls at one frequency, since a missing value is better than a false one. So noise of 1e-6 on an offset of 1e7 has values in segments of 100 samples, and almost none in segments of 100,000.
 - With a rectangular taper, removing the trend empties frequency 0. Its confidence interval then runs from 0 to infinity, and its coherence is none.
 - Samples above about 1e150 can be refused as an overflow, and so can a confidence band or a band's power, though its spectrum was accepted. Below about 1e-150, power rounds toward 0 and coherence is none.
+- A phase is above -π and up to π, so an inverted copy has π. With any noise or rounding, it can come out just above -π instead.
+- A cross density of exactly 0 has gain 0 and phase 0, where there's a coherence value.
