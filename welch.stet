@@ -15,6 +15,7 @@ import ./internal/confidence
 import ./internal/layout { choose, is_valid }
 import ./internal/options
 import ./internal/problem
+import ./internal/response as responses
 import ./internal/segments { has_no_gap, is_complete, is_marked_right, lists_all }
 import ./internal/spectrum as spectra
 import ./internal/taper
@@ -27,6 +28,8 @@ pub type Trend = trend.Trend
 pub type Spectrum = spectra.Spectrum
 pub type Interval = confidence.Interval
 pub type Coherence = coherences.Coherence
+pub type Response = responses.Response
+pub type CrossDensity = responses.CrossDensity
 pub type Layout = layout.Layout
 pub type Segment = segments.Segment
 pub type Status = segments.Status
@@ -112,4 +115,16 @@ pub fn coherence(
   }
 
   coherences.estimate(first, second, rate, resolution, options)
+}
+
+// Estimates how much of `first`, the input, gets through to `second`, the output, and how late it
+// arrives. It uses the same segments as `coherence`, and refuses whatever that does.
+pub fn response(
+  first: [F64],
+  second: [F64],
+  rate: F64,
+  resolution: F64,
+  options: Options = Options {},
+) -> Response fails Problem {
+  responses.estimate(first, second, rate, resolution, options)
 }

@@ -76,6 +76,20 @@ pub fn estimate(
 ) -> Coherence {
   claim if succeeds { result.averages_used(first, second) }
 
+  measure(first, second, rate, resolution, options).0
+}
+
+// Also returns the totals that the coherence came from.
+pub fn measure(
+  first: [F64],
+  second: [F64],
+  rate: F64,
+  resolution: F64,
+  options: Options,
+) -> (Coherence, Totals) {
+  claim if succeeds { result.0.averages_used(first, second) }
+  claim if succeeds { result.1.bin_count() == result.0.values.size }
+
   if first.size != second.size { fail Problem.different_sizes(first.size, second.size) }
   layout = choose(first.size, rate, resolution, options.overlap)
   listed = segments.cut(layout, first, second)
@@ -84,7 +98,7 @@ pub fn estimate(
   if used_count == 1 { fail Problem.single_segment }
 
   totals = add_up(first, second, listed, layout, options)
-  Coherence {
+  coherence = Coherence {
     layout,
     options,
     segments: listed,
@@ -93,6 +107,8 @@ pub fn estimate(
     first: totals.first.analyses,
     second: totals.second.analyses,
   }
+
+  (coherence, totals)
 }
 
 // How many segments have power in a bin. Counting stops at 2, which is enough.
@@ -117,7 +133,7 @@ type Channel { tallies: List<Tally>, analyses: ProofOnly<List<Analysis>> = proof
 // Each channel's power in one bin of one segment.
 data Powers { first: F64 = 0.0, second: F64 = 0.0 }
 
-type Totals {
+pub type Totals {
   first: Channel,
   second: Channel,
   cross: List<Complex>,
@@ -133,6 +149,17 @@ type Totals {
   claim every bin, loudest in @loudest {
     is_loudest(loudest, @first.analyses, @second.analyses, bin)
   }
+
+// Each channel's power in one bin, and their cross spectrum, added up over the used segments.
+pub data Sums { first: F64, second: F64, cross: Complex }
+
+pub fn Totals.bin_count(self) -> Size { @cross.size }
+
+pub fn Totals.sums(self, bin: Size) -> Sums {
+  require bin < @bin_count()
+
+  Sums { first: @first.tallies[bin].power, second: @second.tallies[bin].power, cross: @cross[bin] }
+}
 
 spec fn Powers.is_from(self, first: [Analysis], second: [Analysis], at: Int, bin: Int) -> Bool {
   0 <= at < first.size
@@ -280,12 +307,5 @@ fn ratio(cross: F64, first: Tally, second: Tally, loudest: Powers) -> F64? {
 pub fn Coherence.chance_threshold(self, level: F64 = 0.95) -> F64 fails Problem {
   confidence.check_level(level)
 
-  // Removing a trend is only known to empty the bin at 0.
-  scatter = Model(@layout, @options, @segments).scatter(@values.size / 2)
-    else fail Problem.numerical_failure
-
-  // With n independent segments, chance exceeds c with a probability of (1 - c)^(n - 1).
-  independent = scatter.freedom / 2.0
-  if independent <= 1.0 { return 1.0 }
-  -((-level).log1p() / (independent - 1.0)).expm1()
+  confidence.chance_threshold(Model(@layout, @options, @segments).middle_freedom(), level)
 }

@@ -1,4 +1,4 @@
-// Confidence bands around an averaged spectrum.
+// Confidence bands around an averaged spectrum, and the coherence that chance can reach.
 
 import ./chi_squared
 import ./problem { Problem }
@@ -53,4 +53,12 @@ fn multipliers(scatter: Scatter, level: F64) -> (F64, F64) {
   (least, most) = chi_squared.limits(scatter.freedom, (1.0 - level) / 2.0)
   scale = scatter.freedom / scatter.retained
   (scale / most, scale / least)
+}
+
+// The coherence that unrelated noise stays below with a probability of `level`.
+pub fn chance_threshold(freedom: F64, level: F64) -> F64 {
+  // With n independent segments, chance exceeds c with a probability of (1 - c)^(n - 1).
+  independent = freedom / 2.0
+  if independent <= 1.0 { return 1.0 }
+  -((-level).log1p() / (independent - 1.0)).expm1()
 }

@@ -33,6 +33,18 @@ pub fn fourier(samples: [F64], bin: Int) -> (F64, F64) {
   (re, im)
 }
 
+// One bin of the first's conjugated transform times the second's, added up over pairs of segments.
+pub fn cross(first: [List<F64>], second: [List<F64>], bin: Int) -> (F64, F64) {
+  var re = 0.0, im = 0.0
+  for at in 0..first.size {
+    (x, y) = (fourier(first[at], bin), fourier(second[at], bin))
+    re += x.0 * y.0 + x.1 * y.1
+    im += x.0 * y.1 - x.1 * y.0
+  }
+
+  (re, im)
+}
+
 // A sine that completes `cycles` periods in every `period` samples.
 pub fn tone(size: Size, amplitude: F64, cycles: F64, period: F64) -> List<F64> {
   List.filled_by(size, at => amplitude * (tau * cycles * F64(at) / period + 0.3).sin())

@@ -9,6 +9,7 @@ import math
 import ./complex
 import ./layout { Layout }
 import ./options { Options }
+import ./problem { Problem }
 import ./segments { Segment }
 import ./taper
 import ./trend { Trend }
@@ -75,6 +76,13 @@ pub fn Model.scatter(self, bin: Size) -> Scatter? {
 
   mean = F64(@pair_counts[0]) * energy
   Scatter { freedom: mean * mean / half_variance, retained }
+}
+
+// The degrees of freedom of a bin that's far from both ends of the spectrum.
+pub fn Model.middle_freedom(self) -> F64 {
+  // Removing a trend is only known to empty the bin at 0.
+  middle = @scatter(@layout.bin_count() / 2) else fail Problem.numerical_failure
+  middle.freedom
 }
 
 // Removing a trend is a symmetric projection, so it can be done to the probe and not the segment.

@@ -1,4 +1,5 @@
-// Recordings with every kind of option, an offset, a drift and a few gaps.
+// Recordings with every kind of option, an offset, a drift and a few gaps, and tones that are
+// simple enough to work out by hand.
 
 import welch { Options, Taper, Trend }
 import ../internal/plain
@@ -18,6 +19,15 @@ pub fn Case.samples(self) -> List<F64> {
   var samples = plain.noise(@size, @seed)
   for at, edit sample in samples { sample += 3.0 + 10.0 * F64(at) / F64(@size) }
   for gap in @gaps { samples[gap] = F64.nan() }
+  samples
+}
+
+// A second channel that partly follows `samples`, one sample late. It has a gap of its own.
+pub fn Case.follower(self, gap: u8?) -> List<F64> {
+  source = plain.noise(@size, @seed)
+  var samples = plain.noise(@size, @seed +% 1)
+  for at in 1..@size { samples[at] += 2.0 * source[at - 1] }
+  if gap is some(at) { samples[Int(at) % @size] = F64.infinity() }
   samples
 }
 
@@ -94,3 +104,15 @@ pub const real_cases: List<Case> = [
   Case { rate: 1000.0, length: 1009, size: 2500, options: Options { trend: :keep } },
   Case { rate: 2.4e9, length: 20_014, size: 31_000, options: Options { taper: :hamming } },
 ]
+
+// A 2 Hz cosine at a rate of 8, with one second at each amplitude.
+pub fn tone(amplitudes: [F64]) -> List<F64> {
+  amplitudes.flat_map(a => [a, 0.0, -a, 0.0, a, 0.0, -a, 0.0])
+}
+
+// With these, each segment stands alone and is transformed just as it is.
+pub const untouched = Options { overlap: 0.0, trend: :keep, taper: :rectangular }
+
+pub fn is_about(value: F64?, expected: F64) -> Bool {
+  value is some(found) and found.is_near(expected, 1e-12)
+}

@@ -1,22 +1,13 @@
 // Coherence is none at a frequency where one segment holds over 90% of both channels' power.
 
 import math { tau }
-import welch { Coherence, Options }
+import welch { Coherence }
 import ../internal/plain
+import ./cases { is_about, tone, untouched }
 
-// A 2 Hz cosine at a rate of 8, with one second at each amplitude.
-fn tone(amplitudes: [F64]) -> List<F64> {
-  amplitudes.flat_map(a => [a, 0.0, -a, 0.0, a, 0.0, -a, 0.0])
-}
-
-// Each second is a segment, and is transformed just as it is.
+// Each second is a segment.
 fn by_seconds(first: [F64], second: [F64]) -> Coherence {
-  options = Options { overlap: 0.0, trend: :keep, taper: :rectangular }
-  welch.coherence(first, second, 8.0, 1.0, options)
-}
-
-fn is_about(value: F64?, expected: F64) -> Bool {
-  value is some(found) and found.is_near(expected, 1e-12)
+  welch.coherence(first, second, 8.0, 1.0, untouched)
 }
 
 test "unrelated noise that's padded with zeros doesn't look coherent" {

@@ -1,0 +1,80 @@
+// The frequency response from a first channel, the input, to a second, the output.
+
+import ./coherence as coherences
+import ./confidence
+import ./layout { Layout }
+import ./options { Options }
+import ./problem { Problem }
+import ./scatter { Model }
+import ./segments { Segment }
+
+// The mean of the first channel's conjugated spectrum times the second's, scaled as a density is.
+pub data CrossDensity { real: F64, imaginary: F64 }
+
+// The units here are for an input in volts, an output in amperes and a rate in hertz.
+pub type Response {
+  pub readonly layout: Layout,
+  pub readonly options: Options,
+  pub readonly segments: List<Segment>,
+  pub readonly frequencies: List<F64>,
+  pub readonly coherence: List<F64?>,  // The same as `Coherence.values`.
+
+  // These are one-sided, and averaged over the segments that are used for both channels.
+  pub readonly first_density: List<F64>,           // In V²/Hz.
+  pub readonly second_density: List<F64>,          // In A²/Hz.
+  pub readonly cross_density: List<CrossDensity>,  // In V·A/Hz.
+}
+  claim @segments.count(segment => segment.status is :used) >= 2
+
+pub Response is Equal
+
+pub fn estimate(
+  first: [F64],
+  second: [F64],
+  rate: F64,
+  resolution: F64,
+  options: Options,
+) -> Response {
+  (coherence, totals) = coherences.measure(first, second, rate, resolution, options)
+  layout = coherence.layout
+  used_count = coherence.segments.count(segment => segment.is_used())
+  sums = List.filled_by(layout.bin_count(), bin => totals.sums(bin))
+
+  Response {
+    layout,
+    options,
+    segments: coherence.segments,
+    frequencies: coherence.frequencies,
+    coherence: coherence.values,
+    first_density: List.filled_by(sums.size, bin => {
+      density(sums[bin].first, bin, used_count, layout)
+    }),
+    second_density: List.filled_by(sums.size, bin => {
+      density(sums[bin].second, bin, used_count, layout)
+    }),
+    cross_density: List.filled_by(sums.size, bin => CrossDensity {
+      real: density(sums[bin].cross.re, bin, used_count, layout),
+      imaginary: density(sums[bin].cross.im, bin, used_count, layout),
+    }),
+  }
+}
+
+// Turns one bin's sum over the used segments into their mean, with that of its mirror image.
+fn mean_power(sum: F64, bin: Size, used_count: Size, layout: Layout) -> F64 {
+  sum / F64(used_count) * layout.sides(bin)
+}
+
+fn density(sum: F64, bin: Size, used_count: Size, layout: Layout) -> F64 {
+  finite(mean_power(sum, bin, used_count, layout) / layout.resolution())
+}
+
+fn finite(value: F64) -> F64 {
+  if not value.is_finite() { fail Problem.overflow }
+  value
+}
+
+// The same as `Coherence.chance_threshold`.
+pub fn Response.chance_threshold(self, level: F64 = 0.95) -> F64 fails Problem {
+  confidence.check_level(level)
+  confidence.chance_threshold(Model(@layout, @options, @segments).middle_freedom(), level)
+}
