@@ -1,6 +1,8 @@
 // The frequency response from a first channel, the input, to a second, the output.
 
-import ./coherence as coherences
+import math { pi }
+import ./coherence as coherences { Sums }
+import ./complex { Complex }
 import ./confidence
 import ./layout { Layout }
 import ./options { Options }
@@ -23,6 +25,10 @@ pub type Response {
   pub readonly first_density: List<F64>,           // In V²/Hz.
   pub readonly second_density: List<F64>,          // In A²/Hz.
   pub readonly cross_density: List<CrossDensity>,  // In V·A/Hz.
+
+  // These are none exactly where coherence is.
+  pub readonly gain: List<F64?>,   // In A/V.
+  pub readonly phase: List<F64?>,  // In radians, above -π and up to π. A short delay is negative.
 }
   claim @segments.count(segment => segment.status is :used) >= 2
 
@@ -56,6 +62,8 @@ pub fn estimate(
       real: density(sums[bin].cross.re, bin, used_count, layout),
       imaginary: density(sums[bin].cross.im, bin, used_count, layout),
     }),
+    gain: List.filled_by(sums.size, bin => coherence.values[bin].map(_ => gain_of(sums[bin]))),
+    phase: List.filled_by(sums.size, bin => coherence.values[bin].map(_ => angle(sums[bin].cross))),
   }
 }
 
@@ -66,6 +74,17 @@ fn mean_power(sum: F64, bin: Size, used_count: Size, layout: Layout) -> F64 {
 
 fn density(sum: F64, bin: Size, used_count: Size, layout: Layout) -> F64 {
   finite(mean_power(sum, bin, used_count, layout) / layout.resolution())
+}
+
+// This goes by the sums and not the densities, which a high rate can round toward 0.
+fn gain_of(sums: Sums) -> F64 { finite(sums.cross.magnitude() / sums.first) }
+
+fn angle(cross: Complex) -> F64 {
+  if cross.re == 0.0 and cross.im == 0.0 { return 0.0 }
+
+  // Just below the negative axis, this rounds to -π.
+  radians = cross.im.atan2(cross.re)
+  if radians <= -pi { pi } else { radians }
 }
 
 fn finite(value: F64) -> F64 {

@@ -1,3 +1,4 @@
+import math { pi, tau }
 import welch { CrossDensity, Options, Response }
 import ../internal/plain
 import ./cases { Case, Choices, is_about, real_cases, tone, untouched }
@@ -19,6 +20,25 @@ test "a tone that's tripled and a quarter of a turn late" {
   late = List.filled_by(16, at => [0.0, 6.0, 0.0, -6.0][at % 4])
   response = by_seconds(tone([2.0, 2.0]), late)
   expect has_densities(response, 2.0, 18.0, (0.0, -6.0))
+  expect is_about(response.gain[2], 3.0) and is_about(response.phase[2], -pi / 2.0)
+  expect response.gain.map(gain => gain is not none) == [false, false, true, false, false]
+  expect response.phase.map(phase => phase is not none) == [false, false, true, false, false]
+
+  swapped = by_seconds(late, tone([2.0, 2.0]))
+  expect is_about(swapped.gain[2], 1.0 / 3.0) and is_about(swapped.phase[2], pi / 2.0)
+}
+
+test "an inverted tone has a phase of π, even if it's a hair below the axis" {
+  hair = each(0.0, 1e-30, -1e-30)
+  response =
+    by_seconds(tone([2.0, 2.0]), List.filled_by(16, at => [-2.0, hair, 2.0, -hair][at % 4]))
+  expect is_about(response.gain[2], 1.0) and response.phase[2] == pi
+}
+
+test "a cross density of exactly 0 has a gain and a phase of 0" {
+  response = by_seconds(tone([each(1.0, -1.0); 2]), tone([-1.0, 1.0]))
+  expect has_densities(response, 0.5, 0.5, (0.0, 0.0))
+  expect response.gain[2] == 0.0 and response.phase[2] == 0.0
 }
 
 test "a tone that the output only partly follows" {
@@ -26,6 +46,38 @@ test "a tone that the output only partly follows" {
   expect has_densities(response, 4.25, 0.5, (1.25, 0.0))
   expect is_about(response.coherence[2], 25.0 / 34.0)
   expect is_about(response.chance_threshold(), 0.95)
+  expect is_about(response.gain[2], 5.0 / 17.0) and response.phase[2] == 0.0
+  expect is_about(by_seconds(tone([1.0, 1.0]), tone([4.0, 1.0])).gain[2], 2.5)
+}
+
+test "a frequency that one segment dominates has densities, but no gain or phase" {
+  samples = plain.mix(tone([4.0, 1.0]), List.filled_by(16, at => (tau * F64(at) / 8.0).cos()))
+  response = by_seconds(samples, samples)
+  expect has_densities(response, 4.25, 4.25, (4.25, 0.0))
+  expect response.gain[2] is none and response.phase[2] is none
+  expect is_about(response.gain[1], 1.0)
+}
+
+test "channels can be in very different units" {
+  (from, to) = each((1e-100, 1e100), (1e100, 1e-100), (1e-153, 1e153), (1e153, 1e-153))
+  response = by_seconds(tone([from, from]), tone([to, to]))
+  expect is_about(response.cross_density[2].real, 0.5)
+  expect is_about(response.gain[2].map(gain => gain / (to / from)), 1.0)
+}
+
+test "a rate that rounds the densities to 0 leaves the gain alone" {
+  (first, second) = (tone([1e-100, 1e-100]), tone([-3e-100, -3e-100]))
+  response = welch.response(first, second, 8e200, 1e200, untouched)
+  expect is_about(response.gain[2], 3.0) and response.phase[2] == pi
+}
+
+test "a delay of one sample turns the phase back in step with frequency" {
+  source = plain.noise(20_001, 1)
+  response = welch.response(source[1..], source[..20_000].map(x => 0.5 * x), 100.0, 1.0)
+  for hertz in 2..49 {
+    expect response.gain[hertz] is some(gain) and gain.is_near(0.5, 0.005)
+    expect response.phase[hertz] is some(phase) and phase.is_near(-tau * F64(hertz) / 100.0, 0.01)
+  }
 }
 
 test "a gap in the output takes that segment out of the input's density too" {
@@ -35,6 +87,7 @@ test "a gap in the output takes that segment out of the input's density too" {
   response = by_seconds(first, second)
   expect response.segments.map(segment => segment.status) == [:used, :used, :skipped(20)]
   expect has_densities(response, 0.5, 2.0, (1.0, 0.0))
+  expect is_about(response.gain[2], 2.0)
 
   second[10] = F64.nan()
   expect by_seconds(first, second) fails :single_segment
@@ -57,6 +110,17 @@ fn compare_with_plain(case: Case, second_gap: u8?) {
     expect response.second_density[bin].is_near(yy * scale, tolerance)
     expect response.cross_density[bin].real.is_near(xy.0 * scale, tolerance)
     expect response.cross_density[bin].imaginary.is_near(xy.1 * scale, tolerance)
+
+    if response.coherence[bin] is none {
+      expect response.gain[bin] is none and response.phase[bin] is none
+      continue
+    }
+
+    gain = response.gain[bin] else panic("coherence has a value")
+    phase = response.phase[bin] else panic("coherence has a value")
+    expect gain >= 0.0 and -pi < phase <= pi
+    expect (gain * phase.cos()).is_near(xy.0 / xx, 1e-9 * (yy / xx).sqrt())
+    expect (gain * phase.sin()).is_near(xy.1 / xx, 1e-9 * (yy / xx).sqrt())
   }
 }
 
