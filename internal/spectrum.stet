@@ -3,6 +3,7 @@
 import math
 import ./analysis { Analysis, covers_used, mean_power, power_sum }
 import ./analyzer { Analyzer }
+import ./bands
 import ./confidence { Interval, is_usable }
 import ./layout { Layout, choose }
 import ./options { Options }
@@ -125,24 +126,5 @@ pub fn Spectrum.band_power(self, low: F64, high: F64) -> F64 fails Problem {
 
   claim if succeeds { result.is_finite() }
 
-  // The recording says nothing about higher frequencies, so a band that reached them would be
-  // undercounted.
-  half_rate = @layout.rate / 2.0
-  if not (0.0 <= low <= high <= half_rate) { fail Problem.bad_band(low, high, half_rate) }
-
-  // These are measured in bins. Dividing by `half_rate` keeps them within `top`, however it
-  // rounded.
-  top = F64(@layout.length) / 2.0
-  (from, to) = (low / half_rate * top, high / half_rate * top)
-
-  var total = 0.0
-  for bin in @layout.nearest_bin(from)..=@layout.nearest_bin(to) {
-    // A bin at 0 or at half the rate is only half as wide as the others.
-    (left, right) = (max(F64(bin) - 0.5, 0.0), min(F64(bin) + 0.5, top))
-    total += @powers[bin] * ((min(right, to) - max(left, from)) / (right - left))
-  }
-
-  // These were added in another order than `total_power` was, so they can round higher.
-  if not total.is_finite() { fail Problem.overflow }
-  total
+  bands.power(@powers, @layout, low, high)
 }
