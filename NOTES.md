@@ -35,3 +35,4 @@ None.
 - Samples above about 1e150 can be refused as an overflow, and so can a confidence band or a band's power, though its spectrum was accepted. Below about 1e-150, power rounds toward 0 and coherence is none.
 - A phase is above -π and up to π, so an inverted copy has π. With any noise or rounding, it can come out just above -π instead.
 - A cross density of exactly 0 has gain 0 and phase 0, where there's a coherence value.
+- A band's split is refused as an overflow if its three parts together are too large for a float, though each would fit.

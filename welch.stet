@@ -30,6 +30,7 @@ pub type Interval = confidence.Interval
 pub type Coherence = coherences.Coherence
 pub type Response = responses.Response
 pub type CrossDensity = responses.CrossDensity
+pub type PowerSplit = responses.PowerSplit
 pub type Layout = layout.Layout
 pub type Segment = segments.Segment
 pub type Status = segments.Status

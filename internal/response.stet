@@ -1,6 +1,7 @@
 // The frequency response from a first channel, the input, to a second, the output.
 
 import math { pi }
+import ./bands
 import ./coherence as coherences { Sums }
 import ./complex { Complex }
 import ./confidence
@@ -12,6 +13,10 @@ import ./segments { Segment }
 
 // The mean of the first channel's conjugated spectrum times the second's, scaled as a density is.
 pub data CrossDensity { real: F64, imaginary: F64 }
+
+// The output's power in three parts. At a frequency with coherence c, the share c is explained by
+// the input, and the rest is unexplained. Where coherence is none, all of it is undecided.
+pub data PowerSplit { explained: F64, unexplained: F64, undecided: F64 }
 
 // The units here are for an input in volts, an output in amperes and a rate in hertz.
 pub type Response {
@@ -29,7 +34,13 @@ pub type Response {
   // These are none exactly where coherence is.
   pub readonly gain: List<F64?>,   // In A/V.
   pub readonly phase: List<F64?>,  // In radians, above -π and up to π. A short delay is negative.
+
+  // The three parts of the output's power in each bin.
+  explained: List<F64>,
+  unexplained: List<F64>,
+  undecided: List<F64>,
 }
+  claim @explained.size == @unexplained.size == @undecided.size == @layout.bin_count()
   claim @segments.count(segment => segment.status is :used) >= 2
 
 pub Response is Equal
@@ -45,6 +56,9 @@ pub fn estimate(
   layout = coherence.layout
   used_count = coherence.segments.count(segment => segment.is_used())
   sums = List.filled_by(layout.bin_count(), bin => totals.sums(bin))
+  splits = List.filled_by(sums.size, bin => {
+    split(mean_power(sums[bin].second, bin, used_count, layout), coherence.values[bin])
+  })
 
   Response {
     layout,
@@ -64,6 +78,9 @@ pub fn estimate(
     }),
     gain: List.filled_by(sums.size, bin => coherence.values[bin].map(_ => gain_of(sums[bin]))),
     phase: List.filled_by(sums.size, bin => coherence.values[bin].map(_ => angle(sums[bin].cross))),
+    explained: splits.map(parts => parts.explained),
+    unexplained: splits.map(parts => parts.unexplained),
+    undecided: splits.map(parts => parts.undecided),
   }
 }
 
@@ -87,6 +104,11 @@ fn angle(cross: Complex) -> F64 {
   if radians <= -pi { pi } else { radians }
 }
 
+fn split(power: F64, coherence: F64?) -> PowerSplit {
+  share = coherence else return PowerSplit { explained: 0.0, unexplained: 0.0, undecided: power }
+  PowerSplit { explained: share * power, unexplained: (1.0 - share) * power, undecided: 0.0 }
+}
+
 fn finite(value: F64) -> F64 {
   if not value.is_finite() { fail Problem.overflow }
   value
@@ -96,4 +118,16 @@ fn finite(value: F64) -> F64 {
 pub fn Response.chance_threshold(self, level: F64 = 0.95) -> F64 fails Problem {
   confidence.check_level(level)
   confidence.chance_threshold(Model(@layout, @options, @segments).middle_freedom(), level)
+}
+
+// Splits the output's power between two frequencies, in A². Each part follows the rules of
+// `Spectrum.band_power`, so it adds up over neighboring bands.
+pub fn Response.band_split(self, low: F64, high: F64) -> PowerSplit fails Problem {
+  explained = bands.power(@explained, @layout, low, high)
+  unexplained = bands.power(@unexplained, @layout, low, high)
+  undecided = bands.power(@undecided, @layout, low, high)
+
+  // The band's whole power has to fit, or the parts couldn't add up to it.
+  if not (explained + unexplained + undecided).is_finite() { fail Problem.overflow }
+  PowerSplit { explained, unexplained, undecided }
 }
