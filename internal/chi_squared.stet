@@ -1,6 +1,7 @@
 // The chi-squared distribution, which an average of noisy spectra follows. It's a gamma
 // distribution whose shape is half the degrees of freedom, stretched by 2.
 
+import ./bisection
 import ./problem { Problem }
 
 const tolerance = 1e-15
@@ -16,23 +17,11 @@ pub fn limits(freedom: F64, tail: F64) -> (F64, F64) {
   // By Chernoff's bound, the probability of a value above `top` is under 1e-43.
   shape = freedom / 2.0
   top = 2.0 * shape + 200.0
-  low = first_where(top, x => tails(shape, x).below >= tail)
-  high = first_where(top, x => tails(shape, x).above <= tail)
+  low = bisection.first_where(top, x => tails(shape, x).below >= tail)
+  high = bisection.first_where(top, x => tails(shape, x).above <= tail)
 
   // With a tail of one half, both are the median, and rounding could put them out of order.
   (2.0 * low, 2.0 * max(low, high))
-}
-
-// Finds the least float above 0 that passes a test, given that all from there up to `top` do.
-// Positive floats are in the same order as their bits, so this takes at most 63 steps.
-fn first_where(top: F64, passes: fn(F64) -> Bool fails Problem) -> F64 {
-  var low: u64 = 0, high = top.bits()
-  while high - low > 1 {
-    middle = low + (high - low) / 2
-    if passes(F64.from_bits(middle)) { high = middle } else { low = middle }
-  }
-
-  F64.from_bits(high)
 }
 
 data Tails { below: F64, above: F64 }
