@@ -1,0 +1,96 @@
+// Works out how much of the noise on an output would pass for the response to a given input.
+//
+// With n separate segments, that's 1/n of it on average. Segments that overlap share noise, and
+// what that costs depends on the input. A steady tone is the same in each of them, so it picks up
+// more of the shared noise than a random input does. So this goes by the input that was recorded.
+//
+// Take a bin's values x[i] in the used segments, each with its phase measured from the recording's
+// first sample. If the noise in segments i and j has a correlation of r[i][j], the share is
+//
+//   Σ r[i][j] · Re(conj(x[i]) · x[j]) / (n · Σ |x[i]|²)
+
+import math
+import ./analyzer { Analyzer }
+import ./complex { Complex }
+import ./layout { Layout }
+import ./options { Options }
+import ./segments { Segment, is_marked_right, lists_all }
+import ./taper
+
+// If more segments than this overlap, neighbors are nearly the same. They're then added up in
+// groups, which keeps the time and the memory in proportion to a spectrum's.
+const most_overlapping = 32
+
+// Some neighboring segments' bins, added up, and where the first of them starts.
+data Group { start: Size, bins: List<Complex> }
+
+// Returns each bin's share. `powers` is the power that an Analyzer finds in each bin of the input,
+// added up over the used segments. A bin that has none gets a share of 0.
+pub fn shares(
+  input: [F64],
+  powers: [F64],
+  listed: [Segment],
+  layout: Layout,
+  options: Options,
+) -> List<F64> {
+  require powers.size == layout.bin_count()
+
+  used_count = listed.count(segment => segment.is_used())
+  overlapping = min(layout.length.ceil_div(layout.step), used_count)
+  group_size = max(overlapping.ceil_div(most_overlapping), 1)
+  weights = taper.weights(options.taper, layout.length)
+  turns = List.filled_by(layout.length, at => complex.clockwise(at, layout.length))
+
+  // Dividing by the power first keeps the products from overflowing.
+  scales = powers.map(power => if power > 0.0 { 1.0 / power.sqrt() } else { 0.0 })
+
+  var analyzer = Analyzer(layout.length, options)
+  var recent = List<Group>(), totals = List.filled(powers.size, 0.0)
+  for neighbors in listed.chunks(group_size) {
+    first = neighbors.first_where(segment => segment.is_used()) else continue
+    var group = Group { start: first.start, bins: List.filled(powers.size, complex.zero) }
+    for segment in neighbors {
+      if not segment.is_used() { continue }
+      analyzer.analyze(input[segment.start..segment.end])
+      group.add(analyzer.bins, segment.start, scales, turns)
+    }
+
+    add_products(edit totals, group.bins, group.bins, 1.0)
+    recent.retain(earlier => group.start - earlier.start < layout.length)
+    for earlier in recent {
+      both_orders = 2.0 * correlation(weights, group.start - earlier.start)
+      add_products(edit totals, earlier.bins, group.bins, both_orders)
+    }
+
+    recent.push(group)
+  }
+
+  totals.map(total => total / F64(used_count))
+}
+
+// Adds the bins of the segment at `start`, with their phases measured from the recording's start.
+fn Group.add(edit self, bins: [Complex], start: Size, scales: [F64], turns: [Complex]) {
+  require @bins.size == bins.size == scales.size, turns.size >= 1
+
+  stride = start % turns.size
+  var phase = 0
+  for bin, edit sum in @bins {
+    sum = sum.plus(bins[bin].times(turns[phase]).scaled(scales[bin]))
+    phase = (phase + stride) % turns.size
+  }
+}
+
+fn add_products(edit totals: [F64], first: [Complex], second: [Complex], weight: F64) {
+  require totals.size == first.size == second.size
+
+  for bin, edit total in totals {
+    total += weight * first[bin].conjugate().times(second[bin]).re
+  }
+}
+
+// The correlation of the noise in two segments that start `shift` samples apart.
+fn correlation(weights: [F64], shift: Size) -> F64 {
+  require shift <= weights.size
+
+  math.dot(weights[shift..], weights[..weights.size - shift]) / math.dot(weights, weights)
+}
