@@ -36,3 +36,6 @@ None.
 - A phase is above -π and up to π, so an inverted copy has π. With any noise or rounding, it can come out just above -π instead.
 - A cross density of exactly 0 has gain 0 and phase 0, where there's a coherence value.
 - A band's split is refused as an overflow if its three parts together are too large for a float, though each would fit.
+- The low gain can be 0 and the margin π though coherence is above the chance threshold. The threshold supposes a noisy input, and a steady tone in overlapping segments needs a little more.
+- The limits never suppose less noise than a coherence value's rounding could hide, so even an exact copy's are some 1e-8 of the gain apart.
+- A high gain that's too large for a float refuses the whole uncertainty at that level, though its response was accepted.

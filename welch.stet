@@ -20,6 +20,7 @@ import ./internal/segments { has_no_gap, is_complete, is_marked_right, lists_all
 import ./internal/spectrum as spectra
 import ./internal/taper
 import ./internal/trend
+import ./internal/uncertainty
 
 pub type Options = options.Options
 pub type Taper = taper.Taper
@@ -30,6 +31,7 @@ pub type Interval = confidence.Interval
 pub type Coherence = coherences.Coherence
 pub type Response = responses.Response
 pub type CrossDensity = responses.CrossDensity
+pub type Uncertainty = uncertainty.Uncertainty
 pub type PowerSplit = responses.PowerSplit
 pub type Layout = layout.Layout
 pub type Segment = segments.Segment

@@ -2,6 +2,7 @@
 
 import math { pi }
 import ./bands
+import ./chance
 import ./coherence as coherences { Sums }
 import ./complex { Complex }
 import ./confidence
@@ -10,6 +11,7 @@ import ./options { Options }
 import ./problem { Problem }
 import ./scatter { Model }
 import ./segments { Segment }
+import ./uncertainty { Bounds, Fit, Uncertainty }
 
 // The mean of the first channel's conjugated spectrum times the second's, scaled as a density is.
 pub data CrossDensity { real: F64, imaginary: F64 }
@@ -35,6 +37,8 @@ pub type Response {
   pub readonly gain: List<F64?>,   // In A/V.
   pub readonly phase: List<F64?>,  // In radians, above -π and up to π. A short delay is negative.
 
+  fits: List<Fit?>,
+
   // The three parts of the output's power in each bin.
   explained: List<F64>,
   unexplained: List<F64>,
@@ -56,6 +60,11 @@ pub fn estimate(
   layout = coherence.layout
   used_count = coherence.segments.count(segment => segment.is_used())
   sums = List.filled_by(layout.bin_count(), bin => totals.sums(bin))
+  shares = chance.shares(first, sums.map(sum => sum.first), coherence.segments, layout, options)
+  fits = List.filled_by(sums.size, bin => {
+    coherence.values[bin].map(value => fit_of(sums[bin], value, shares[bin]))
+  })
+
   splits = List.filled_by(sums.size, bin => {
     split(mean_power(sums[bin].second, bin, used_count, layout), coherence.values[bin])
   })
@@ -76,8 +85,9 @@ pub fn estimate(
       real: density(sums[bin].cross.re, bin, used_count, layout),
       imaginary: density(sums[bin].cross.im, bin, used_count, layout),
     }),
-    gain: List.filled_by(sums.size, bin => coherence.values[bin].map(_ => gain_of(sums[bin]))),
+    gain: fits.map(fit => fit?.gain),
     phase: List.filled_by(sums.size, bin => coherence.values[bin].map(_ => angle(sums[bin].cross))),
+    fits,
     explained: splits.map(parts => parts.explained),
     unexplained: splits.map(parts => parts.unexplained),
     undecided: splits.map(parts => parts.undecided),
@@ -94,7 +104,14 @@ fn density(sum: F64, bin: Size, used_count: Size, layout: Layout) -> F64 {
 }
 
 // This goes by the sums and not the densities, which a high rate can round toward 0.
-fn gain_of(sums: Sums) -> F64 { finite(sums.cross.magnitude() / sums.first) }
+fn fit_of(sums: Sums, coherence: F64, chance_share: F64) -> Fit {
+  Fit {
+    gain: finite(sums.cross.magnitude() / sums.first),
+    coherence,
+    amplitude_ratio: sums.second.sqrt() / sums.first.sqrt(),
+    chance_share,
+  }
+}
 
 fn angle(cross: Complex) -> F64 {
   if cross.re == 0.0 and cross.im == 0.0 { return 0.0 }
@@ -118,6 +135,15 @@ fn finite(value: F64) -> F64 {
 pub fn Response.chance_threshold(self, level: F64 = 0.95) -> F64 fails Problem {
   confidence.check_level(level)
   confidence.chance_threshold(Model(@layout, @options, @segments).middle_freedom(), level)
+}
+
+// For each frequency that has a gain, limits that hold the true gain with a probability of about
+// `level`, and a margin that holds the true phase as often. They suppose steady Gaussian noise
+// that's added to the output, and are only rough at the two frequencies at each end.
+pub fn Response.uncertainty(self, level: F64 = 0.95) -> List<Uncertainty?> fails Problem {
+  confidence.check_level(level)
+  bounds = Bounds(Model(@layout, @options, @segments).middle_freedom(), level)
+  @fits.map(fit => fit.map(known => known.uncertainty(bounds)))
 }
 
 // Splits the output's power between two frequencies, in A². Each part follows the rules of
