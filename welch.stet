@@ -129,5 +129,13 @@ pub fn response(
   resolution: F64,
   options: Options = Options {},
 ) -> Response fails Problem {
+  claim if coherence(first, second, rate, resolution, options) returns same {
+    if succeeds { result.agrees_with(same) } else { fails :overflow }
+  }
+
+  claim if coherence(first, second, rate, resolution, options) fails reason {
+    fails own and identical(own, reason)
+  }
+
   responses.estimate(first, second, rate, resolution, options)
 }

@@ -14,7 +14,7 @@ import ./analyzer { Analyzer }
 import ./complex { Complex }
 import ./layout { Layout }
 import ./options { Options }
-import ./segments { Segment, is_marked_right, lists_all }
+import ./segments { Segment, has_no_gap, lists_all }
 import ./taper
 
 // If more segments than this overlap, neighbors are nearly the same. They're then added up in
@@ -34,6 +34,12 @@ pub fn shares(
   options: Options,
 ) -> List<F64> {
   require powers.size == layout.bin_count()
+  proved require lists_all(listed, layout.length, layout.step, input.size)
+  proved require every segment in listed {
+    if segment.status is :used { has_no_gap(input, segment.start, segment.end) }
+  }
+
+  claim result.size == powers.size
 
   used_count = listed.count(segment => segment.is_used())
   overlapping = min(layout.length.ceil_div(layout.step), used_count)
@@ -56,9 +62,9 @@ pub fn shares(
     }
 
     add_products(edit totals, group.bins, group.bins, 1.0)
-    recent.retain(earlier => group.start - earlier.start < layout.length)
+    recent.retain(earlier => group.distance(earlier) < layout.length)
     for earlier in recent {
-      both_orders = 2.0 * correlation(weights, group.start - earlier.start)
+      both_orders = 2.0 * correlation(weights, group.distance(earlier))
       add_products(edit totals, earlier.bins, group.bins, both_orders)
     }
 
@@ -67,6 +73,8 @@ pub fn shares(
 
   totals.map(total => total / F64(used_count))
 }
+
+fn Group.distance(self, other: Group) -> Size { (@start - other.start).abs() }
 
 // Adds the bins of the segment at `start`, with their phases measured from the recording's start.
 fn Group.add(edit self, bins: [Complex], start: Size, scales: [F64], turns: [Complex]) {

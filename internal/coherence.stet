@@ -88,7 +88,7 @@ pub fn measure(
   options: Options,
 ) -> (Coherence, Totals) {
   claim if succeeds { result.0.averages_used(first, second) }
-  claim if succeeds { result.1.bin_count() == result.0.values.size }
+  claim if succeeds { result.1.bin_count() == result.0.layout.bin_count() }
 
   if first.size != second.size { fail Problem.different_sizes(first.size, second.size) }
   layout = choose(first.size, rate, resolution, options.overlap)
@@ -155,10 +155,17 @@ pub data Sums { first: F64, second: F64, cross: Complex }
 
 pub fn Totals.bin_count(self) -> Size { @cross.size }
 
-pub fn Totals.sums(self, bin: Size) -> Sums {
-  require bin < @bin_count()
+pub fn Totals.sums(self) -> List<Sums> {
+  claim result.size == @bin_count()
+  claim every sum in result { not (sum.second < 0.0) }
 
-  Sums { first: @first.tallies[bin].power, second: @second.tallies[bin].power, cross: @cross[bin] }
+  List.filled_by(@cross.size, bin => {
+    Sums {
+      first: @first.tallies[bin].power,
+      second: @second.tallies[bin].power,
+      cross: @cross[bin],
+    }
+  })
 }
 
 spec fn Powers.is_from(self, first: [Analysis], second: [Analysis], at: Int, bin: Int) -> Bool {

@@ -3,7 +3,7 @@
 import math { pi }
 import ./bands
 import ./chance
-import ./coherence as coherences { Sums }
+import ./coherence as coherences { Coherence, Sums }
 import ./complex { Complex }
 import ./confidence
 import ./layout { Layout }
@@ -37,17 +37,43 @@ pub type Response {
   pub readonly gain: List<F64?>,   // In A/V.
   pub readonly phase: List<F64?>,  // In radians, above -π and up to π. A short delay is negative.
 
-  fits: List<Fit?>,
+  fits: List<Fit?>,  // What the uncertainty is worked out from.
 
   // The three parts of the output's power in each bin.
   explained: List<F64>,
   unexplained: List<F64>,
   undecided: List<F64>,
 }
-  claim @explained.size == @unexplained.size == @undecided.size == @layout.bin_count()
   claim @segments.count(segment => segment.status is :used) >= 2
+  claim @gain.size == @phase.size == @fits.size == @coherence.size == @layout.bin_count()
+  claim every bin, value in @coherence {
+    (@gain[bin] is none) == (value is none) and (@phase[bin] is none) == (value is none)
+  }
+  claim every bin, fit in @fits { goes_with(fit, @coherence[bin]) }
+  claim every gain in @gain {
+    if gain is some(value) { value.is_finite() }
+  }
+  claim @first_density.size == @second_density.size == @cross_density.size == @layout.bin_count()
+  claim every value in @first_density { value.is_finite() }
+  claim every value in @second_density { value.is_finite() }
+  claim every value in @cross_density { value.real.is_finite() and value.imaginary.is_finite() }
+  claim @explained.size == @unexplained.size == @undecided.size == @layout.bin_count()
+  claim none_negative(@explained) and none_negative(@unexplained) and none_negative(@undecided)
 
 pub Response is Equal
+
+// Says that a response has all that `coherence` has.
+pub spec fn Response.agrees_with(self, coherence: Coherence) -> Bool {
+  identical(@layout, coherence.layout)
+    and identical(@options, coherence.options)
+    and identical(@segments, coherence.segments)
+    and identical(@frequencies, coherence.frequencies)
+    and identical(@coherence, coherence.values)
+}
+
+spec fn none_negative(powers: [F64]) -> Bool {
+  every power in powers { not (power < 0.0) }
+}
 
 pub fn estimate(
   first: [F64],
@@ -59,34 +85,29 @@ pub fn estimate(
   (coherence, totals) = coherences.measure(first, second, rate, resolution, options)
   layout = coherence.layout
   used_count = coherence.segments.count(segment => segment.is_used())
-  sums = List.filled_by(layout.bin_count(), bin => totals.sums(bin))
+  sums = totals.sums()
+
+  first_powers = mean_powers(sums.map(sum => sum.first), used_count, layout)
+  second_powers = mean_powers(sums.map(sum => sum.second), used_count, layout)
+  real = densities(mean_powers(sums.map(sum => sum.cross.re), used_count, layout), layout)
+  imaginary = densities(mean_powers(sums.map(sum => sum.cross.im), used_count, layout), layout)
+  splits = split(second_powers, coherence.values)
+
   shares = chance.shares(first, sums.map(sum => sum.first), coherence.segments, layout, options)
-  fits = List.filled_by(sums.size, bin => {
-    coherence.values[bin].map(value => fit_of(sums[bin], value, shares[bin]))
-  })
-
-  splits = List.filled_by(sums.size, bin => {
-    split(mean_power(sums[bin].second, bin, used_count, layout), coherence.values[bin])
-  })
-
+  fits = fit_each(sums, coherence.values, shares)
   Response {
     layout,
     options,
     segments: coherence.segments,
     frequencies: coherence.frequencies,
     coherence: coherence.values,
-    first_density: List.filled_by(sums.size, bin => {
-      density(sums[bin].first, bin, used_count, layout)
-    }),
-    second_density: List.filled_by(sums.size, bin => {
-      density(sums[bin].second, bin, used_count, layout)
-    }),
-    cross_density: List.filled_by(sums.size, bin => CrossDensity {
-      real: density(sums[bin].cross.re, bin, used_count, layout),
-      imaginary: density(sums[bin].cross.im, bin, used_count, layout),
+    first_density: densities(first_powers, layout),
+    second_density: densities(second_powers, layout),
+    cross_density: List.filled_by(sums.size, bin => {
+      CrossDensity { real: real[bin], imaginary: imaginary[bin] }
     }),
     gain: fits.map(fit => fit?.gain),
-    phase: List.filled_by(sums.size, bin => coherence.values[bin].map(_ => angle(sums[bin].cross))),
+    phase: fits.map(fit => fit?.phase),
     fits,
     explained: splits.map(parts => parts.explained),
     unexplained: splits.map(parts => parts.unexplained),
@@ -94,23 +115,49 @@ pub fn estimate(
   }
 }
 
-// Turns one bin's sum over the used segments into their mean, with that of its mirror image.
-fn mean_power(sum: F64, bin: Size, used_count: Size, layout: Layout) -> F64 {
-  sum / F64(used_count) * layout.sides(bin)
+// Turns each bin's sum over the used segments into their mean, with that of its mirror image.
+fn mean_powers(sums: [F64], used_count: Size, layout: Layout) -> List<F64> {
+  claim result.size == sums.size
+  claim if none_negative(sums) and used_count > 0 { none_negative(result) }
+
+  List.filled_by(sums.size, bin => sums[bin] / F64(used_count) * layout.sides(bin))
 }
 
-fn density(sum: F64, bin: Size, used_count: Size, layout: Layout) -> F64 {
-  finite(mean_power(sum, bin, used_count, layout) / layout.resolution())
+fn densities(powers: [F64], layout: Layout) -> List<F64> {
+  claim if succeeds {
+    result.size == powers.size and every value in result { value.is_finite() }
+  } else {
+    fails :overflow
+  }
+
+  powers.map(power => finite(power / layout.resolution()))
 }
 
 // This goes by the sums and not the densities, which a high rate can round toward 0.
-fn fit_of(sums: Sums, coherence: F64, chance_share: F64) -> Fit {
-  Fit {
-    gain: finite(sums.cross.magnitude() / sums.first),
-    coherence,
-    amplitude_ratio: sums.second.sqrt() / sums.first.sqrt(),
-    chance_share,
+fn fit_each(sums: [Sums], coherence: [F64?], chance_shares: [F64]) -> List<Fit?> {
+  require sums.size == coherence.size == chance_shares.size
+
+  claim if succeeds { result.size == sums.size } else { fails :overflow }
+  claim if succeeds {
+    every bin, fit in result { goes_with(fit, coherence[bin]) }
   }
+
+  List.filled_by(sums.size, bin => {
+    value = try coherence[bin]
+    sum = sums[bin]
+    Fit {
+      gain: finite(sum.cross.magnitude() / sum.first),
+      phase: angle(sum.cross),
+      coherence: value,
+      amplitude_ratio: sum.second.sqrt() / sum.first.sqrt(),
+      chance_share: chance_shares[bin],
+    }
+  })
+}
+
+spec fn goes_with(fit: Fit?, coherence: F64?) -> Bool {
+  known = fit else return coherence is none
+  coherence is some(value) and identical(known.coherence, value) and known.gain.is_finite()
 }
 
 fn angle(cross: Complex) -> F64 {
@@ -121,9 +168,24 @@ fn angle(cross: Complex) -> F64 {
   if radians <= -pi { pi } else { radians }
 }
 
-fn split(power: F64, coherence: F64?) -> PowerSplit {
-  share = coherence else return PowerSplit { explained: 0.0, unexplained: 0.0, undecided: power }
-  PowerSplit { explained: share * power, unexplained: (1.0 - share) * power, undecided: 0.0 }
+fn split(powers: [F64], coherence: [F64?]) -> List<PowerSplit> {
+  require powers.size == coherence.size
+  proved require none_negative(powers)
+  proved require every value in coherence {
+    if value is some(share) { 0.0 <= share <= 1.0 }
+  }
+
+  claim result.size == powers.size
+  claim every parts in result {
+    not (parts.explained < 0.0 or parts.unexplained < 0.0 or parts.undecided < 0.0)
+  }
+
+  List.filled_by(powers.size, bin => {
+    power = powers[bin]
+    share = coherence[bin]
+      else return PowerSplit { explained: 0.0, unexplained: 0.0, undecided: power }
+    PowerSplit { explained: share * power, unexplained: (1.0 - share) * power, undecided: 0.0 }
+  })
 }
 
 fn finite(value: F64) -> F64 {
@@ -141,6 +203,26 @@ pub fn Response.chance_threshold(self, level: F64 = 0.95) -> F64 fails Problem {
 // `level`, and a margin that holds the true phase as often. They suppose steady Gaussian noise
 // that's added to the output, and are only rough at the two frequencies at each end.
 pub fn Response.uncertainty(self, level: F64 = 0.95) -> List<Uncertainty?> fails Problem {
+  claim (fails :bad_level(_)) == not (0.0 < level < 1.0)
+  claim if succeeds {
+    result.size == @gain.size
+      and every bin, found in result { (found is none) == (@gain[bin] is none) }
+  }
+
+  claim if succeeds {
+    every found in result {
+      if found is some(limits) { limits.high_gain.is_finite() }
+    }
+  }
+
+  claim if succeeds and @chance_threshold(level) returns threshold {
+    every bin, found in result {
+      if found is some(limits) and @coherence[bin] is some(value) and value <= threshold {
+        limits.low_gain == 0.0 and limits.phase_margin == pi
+      }
+    }
+  }
+
   confidence.check_level(level)
   bounds = Bounds(Model(@layout, @options, @segments).middle_freedom(), level)
   @fits.map(fit => fit.map(known => known.uncertainty(bounds)))
@@ -149,6 +231,16 @@ pub fn Response.uncertainty(self, level: F64 = 0.95) -> List<Uncertainty?> fails
 // Splits the output's power between two frequencies, in A². Each part follows the rules of
 // `Spectrum.band_power`, so it adds up over neighboring bands.
 pub fn Response.band_split(self, low: F64, high: F64) -> PowerSplit fails Problem {
+  claim if 0.0 <= low <= high <= @layout.rate / 2.0 {
+    succeeds or fails :overflow
+  } else {
+    fails :bad_band(_, _, _)
+  }
+
+  claim if succeeds {
+    result.explained.is_finite() and result.unexplained.is_finite() and result.undecided.is_finite()
+  }
+
   explained = bands.power(@explained, @layout, low, high)
   unexplained = bands.power(@unexplained, @layout, low, high)
   undecided = bands.power(@undecided, @layout, low, high)

@@ -16,6 +16,7 @@ pub data Uncertainty { low_gain: F64, high_gain: F64, phase_margin: F64 }
 // What's known about a frequency that has a gain.
 pub data Fit {
   gain: F64,
+  phase: F64,
   coherence: F64,
   amplitude_ratio: F64,  // The output's amplitude over the input's, noise and all.
   chance_share: F64,     // The share of the output's noise that passes for a response, on average.
