@@ -28,6 +28,10 @@ fn main() {
   first[100] = F64.nan()
   second = recording(2)
 
+  // This is the first channel, upside down and twice as large, plus noise with a power of 1.
+  var rng = random.new(3), output = List<F64>()
+  for sample in first { output.push(rng.normal() - 2.0 * sample) }
+
   for length in [960, 48_000, 100_003] {
     resolution = rate / F64(length)
     spectrum = welch.spectrum(first, rate, resolution)
@@ -41,5 +45,15 @@ fn main() {
 
     coherence = welch.coherence(first, second, rate, resolution)
     verify(coherence.values[length / 48] is some(value) and value > 0.99, "coherence", length)
+
+    response = welch.response(first, output, rate, resolution)
+    limits = response.uncertainty().filter_map(found => found)
+    held = limits.count(found => found.low_gain <= 2.0 <= found.high_gain)
+    verify((F64(held) / F64(band.size)).is_near(0.95, 0.03), "gain's limits", length)
+    verify(response.phase[length / 48] is some(phase) and phase.abs() > 3.13, "phase", length)
+
+    split = response.band_split(0.0, rate / 2.0)
+    verify(split.explained.is_near(12.0, 0.06), "explained power", length)
+    verify(split.unexplained.is_near(1.0, 0.03), "unexplained power", length)
   }
 }
