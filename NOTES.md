@@ -34,7 +34,7 @@ None.
 - With a rectangular taper, removing the trend empties frequency 0. Its confidence interval then runs from 0 to infinity, and its coherence is none.
 - Samples above about 1e150 can be refused as an overflow, and so can a confidence band or a band's power, though its spectrum was accepted. Below about 1e-150, power rounds toward 0 and coherence is none.
 - A phase is above -π and up to π, so an inverted copy has π. With any noise or rounding, it can come out just above -π instead.
-- A cross density of exactly 0 has gain 0 and phase 0, where there's a coherence value.
+- A cross density of exactly 0 has gain 0 and phase 0, where there's a coherence value. One that only a huge rate has rounded to 0 keeps its true gain and phase.
 - A band's split is refused as an overflow if its three parts together are too large for a float, though each would fit.
 - The low gain can be 0 and the margin π though coherence is above the chance threshold. The threshold supposes a noisy input, and a steady tone in overlapping segments needs a little more.
 - The limits never suppose less noise than a coherence value's rounding could hide, so even an exact copy's are some 1e-8 of the gain apart.
