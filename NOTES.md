@@ -1,11 +1,11 @@
 # Notes
 
 ## Open questions about the spec
-None.
+- With a delay of d, the first channel's last d samples have no partner. The ticket keeps every segment in place, but doesn't say what becomes of one that reaches them. Is it right to skip it? For now, a partner past the end counts as a missing sample, which keeps rules 1 and 2. So a recording with no NaN can have skipped segments, and a long delay can get it refused for having fewer than two left.
 
 ## Rules that must always hold
 1. Every segment is listed, as used or as skipped.
-2. No segment that's used contains a missing sample, and none is skipped unless it does.
+2. No segment that's used contains a missing sample, and none is skipped unless it does. With a delay, that goes by the paired samples, and a partner past the second channel's end is missing.
 3. Total power matches the tapered segments' mean energy, within rounding.
 4. Coherence from a single segment is refused, and so is a frequency response.
 5. A 95% confidence band holds the true density of steady noise about 95% of the time, even when segments overlap or are skipped.
@@ -18,6 +18,10 @@ None.
 12. A band's explained, unexplained and undecided parts are never negative, and add up to the second channel's power in that band over the used segments, within rounding. Each part adds up over neighboring bands.
 13. At 95%, the gain's limits and the phase's margin each hold the true value about 95% of the time, even when segments overlap or are skipped. That supposes steady Gaussian noise that's added to the output. They may be cautious where coherence is low or segments are few, and rough at the two frequencies at each end.
 14. The gain's limits include the estimate and are never negative, and the margin is from 0 to π. A higher level never narrows either. Where coherence isn't above the chance threshold for that level, the low gain is 0 and the margin is π.
+15. With a delay of d, every answer of coherence and of a response comes from pairing the first channel's sample i with the second's sample i + d. Every position that's reported counts along the first channel.
+16. A delay changes neither the layout, the frequencies nor any segment's start or end. A delay of 0 is the same as none, and as fast.
+17. If the second channel is the first made late by d samples, and I give a delay of d, then every gain is 1, every phase is 0 and every coherence value is 1, within rounding.
+18. A delay below 0, or as large as the channels' size or larger, is refused with a reason that gives it. A refusal for the channels' sizes, the rate, the resolution or the overlap comes first.
 
 ## Other rules that a user would notice
 - NaN or an infinity marks a missing sample. A recording that marks its gaps another way, such as -999, has to be converted first.
@@ -29,6 +33,8 @@ None.
 - A band that reaches below 0 or above half the rate is refused, and not trimmed.
 - A band that ends partway through a frequency's bin gets that fraction of its power.
 - Channels of different sizes are refused.
+- With a delay of d, the second channel's first d samples aren't looked at, so a gap there skips nothing.
+- A delay that's out of range is refused as that, even if gaps or a single segment would have refused the call too.
 - With `trend: :keep`, an offset is power, so two stuck sensors are coherent at up to three of the lowest frequencies.
 - For coherence, power that's no more than the samples' rounding error doesn't count toward the two segments that a channel needs. That floor supposes that all of the error falls at one frequency, since a missing value is better than a false one. So noise of 1e-6 on an offset of 1e7 has values in segments of 100 samples, and almost none in segments of 100,000.
 - With a rectangular taper, removing the trend empties frequency 0. Its confidence interval then runs from 0 to infinity, and its coherence is none.
