@@ -23,6 +23,11 @@ pub spec fn has_no_gap(samples: [F64], start: Int, end: Int) -> Bool {
   0 <= start and end <= samples.size and every at in start..end { samples[at].is_finite() }
 }
 
+// Says that both channels have this sample. A channel is missing all those past its end.
+spec fn is_paired(at: Int, first: [F64], second: [F64]) -> Bool {
+  0 <= at < first.size and at < second.size and first[at].is_finite() and second[at].is_finite()
+}
+
 // Says that a used segment is complete in both channels, and that a skipped one names its first
 // missing sample.
 pub spec fn is_marked_right(segment: Segment, first: [F64], second: [F64]) -> Bool {
@@ -31,10 +36,8 @@ pub spec fn is_marked_right(segment: Segment, first: [F64], second: [F64]) -> Bo
       and has_no_gap(second, segment.start, segment.end)
     :skipped(at) => segment.start <= at < segment.end
       and at < first.size
-      and at < second.size
-      and not (first[at].is_finite() and second[at].is_finite())
-      and has_no_gap(first, segment.start, at)
-      and has_no_gap(second, segment.start, at)
+      and not is_paired(at, first, second)
+      and every earlier in segment.start..at { is_paired(earlier, first, second) }
   }
 }
 
@@ -45,9 +48,10 @@ pub spec fn is_complete(number: Int, layout: Layout, first: [F64], second: [F64]
   has_no_gap(first, start, end) and has_no_gap(second, start, end)
 }
 
-// Lists the segments of two channels. For a single channel, pass it as both.
+// Lists the segments of two channels, along the first. If the second ends sooner, the rest of it is
+// missing. For a single channel, pass it as both.
 pub fn cut(layout: Layout, first: [F64], second: [F64]) -> List<Segment> {
-  require first.size == second.size
+  require second.size <= first.size
 
   claim lists_all(result, layout.length, layout.step, first.size)
   claim every segment in result { is_marked_right(segment, first, second) }
@@ -60,8 +64,8 @@ pub fn cut(layout: Layout, first: [F64], second: [F64]) -> List<Segment> {
   // Each sample is tested about once, however much the segments overlap.
   var segments = List<Segment>(), start = 0, gap = next_gap(first, second, 0)
   while start + layout.length <= first.size {
-    invariant has_no_gap(first, start, gap) and has_no_gap(second, start, gap)
-    invariant gap == first.size or not (first[gap].is_finite() and second[gap].is_finite())
+    invariant every at in start..gap { is_paired(at, first, second) }
+    invariant not is_paired(gap, first, second)
 
     if gap < start { gap = next_gap(first, second, start) }
     end = start + layout.length
@@ -74,15 +78,15 @@ pub fn cut(layout: Layout, first: [F64], second: [F64]) -> List<Segment> {
 
 // Finds the next sample that either channel is missing, or else the end of the recording.
 fn next_gap(first: [F64], second: [F64], from: Size) -> Size {
-  require first.size == second.size, from <= first.size
+  require second.size <= first.size, from <= first.size
 
   claim from <= result <= first.size
-  claim has_no_gap(first, from, result) and has_no_gap(second, from, result)
-  claim result == first.size or not (first[result].is_finite() and second[result].is_finite())
+  claim every at in from..result { is_paired(at, first, second) }
+  claim not is_paired(result, first, second)
 
-  for at in from..first.size {
+  for at in from..second.size {
     if not (first[at].is_finite() and second[at].is_finite()) { return at }
   }
 
-  first.size
+  max(from, second.size)
 }

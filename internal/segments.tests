@@ -28,3 +28,12 @@ test "segments are listed in order, and a gap in either channel skips them" {
   expect listing("..n....n", ".n......") == "gap at 1, gap at 2, gap at 7"
   expect listing("......n", ".......") == "0-4, 2-6"
 }
+
+test "a second channel that ends sooner is missing the rest" {
+  expect listing(".........", "........") == "0-4, 2-6, 4-8"
+  expect listing("........", ".......") == "0-4, 2-6, gap at 7"
+  expect listing("........", "....") == "0-4, gap at 4, gap at 4"
+  expect listing("........", ".") == "gap at 1, gap at 2, gap at 4"
+  expect listing("....n..n", "......") == "0-4, gap at 4, gap at 4"
+  expect listing(".......n", "n.....") == "gap at 0, 2-6, gap at 6"
+}
