@@ -79,12 +79,16 @@ pub fn spectrum(
 
 // Estimates how closely `second` follows `first` at each frequency. They have to be sampled at the
 // same moments. A segment is skipped if either has a gap in it, and at least two have to be left.
+//
+// If `second` is `delay` samples late, its sample `i + delay` is paired with `first[i]`. Positions
+// count along `first`, and a partner that would lie past the end of `second` is a gap.
 pub fn coherence(
   first: [F64],
   second: [F64],
   rate: F64,
   resolution: F64,
   options: Options = Options {},
+  delay: Int = 0,
 ) -> Coherence fails Problem {
   claim if succeeds {
     identical(result.layout, choose(first.size, rate, resolution, options.overlap))
@@ -95,47 +99,50 @@ pub fn coherence(
   }
 
   claim if succeeds {
-    every segment in result.segments { is_marked_right(segment, first, second) }
+    every segment in result.segments { is_marked_right(segment, first, second[delay..]) }
   }
 
   claim if succeeds {
     result.segments.count(segment => segment.status is :used) >= 2
   }
 
-  claim if succeeds { result.averages_used(first, second) }
+  claim if succeeds { result.averages_used(first, second[delay..]) }
 
   // `choose` accepts all valid numbers, and then two complete segments are enough.
   claim if first.size == second.size
+      and 0 <= delay < first.size
       and choose(first.size, rate, resolution, options.overlap) returns chosen {
     every later: Size {
       every earlier in 0..later {
-        if is_complete(earlier, chosen, first, second)
-            and is_complete(later, chosen, first, second) {
+        if is_complete(earlier, chosen, first, second[delay..])
+            and is_complete(later, chosen, first, second[delay..]) {
           succeeds or fails :overflow
         }
       }
     }
   }
 
-  coherences.estimate(first, second, rate, resolution, options)
+  coherences.estimate(first, second, rate, resolution, options, delay)
 }
 
 // Estimates how much of `first`, the input, gets through to `second`, the output, and how late it
-// arrives. It uses the same segments as `coherence`, and refuses whatever that does.
+// arrives. It uses the same pairs and segments as `coherence`, and refuses whatever that does. The
+// phase and the cross density show what's left once `delay` is taken out.
 pub fn response(
   first: [F64],
   second: [F64],
   rate: F64,
   resolution: F64,
   options: Options = Options {},
+  delay: Int = 0,
 ) -> Response fails Problem {
-  claim if coherence(first, second, rate, resolution, options) returns same {
+  claim if coherence(first, second, rate, resolution, options, delay) returns same {
     if succeeds { result.agrees_with(same) } else { fails :overflow }
   }
 
-  claim if coherence(first, second, rate, resolution, options) fails reason {
+  claim if coherence(first, second, rate, resolution, options, delay) fails reason {
     fails own and identical(own, reason)
   }
 
-  responses.estimate(first, second, rate, resolution, options)
+  responses.estimate(first, second, rate, resolution, options, delay)
 }

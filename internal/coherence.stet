@@ -73,10 +73,11 @@ pub fn estimate(
   rate: F64,
   resolution: F64,
   options: Options,
+  delay: Int,
 ) -> Coherence {
-  claim if succeeds { result.averages_used(first, second) }
+  claim if succeeds { result.averages_used(first, second[delay..]) }
 
-  measure(first, second, rate, resolution, options).0
+  measure(first, second, rate, resolution, options, delay).0
 }
 
 // Also returns the totals that the coherence came from.
@@ -86,18 +87,23 @@ pub fn measure(
   rate: F64,
   resolution: F64,
   options: Options,
+  delay: Int,
 ) -> (Coherence, Totals) {
-  claim if succeeds { result.0.averages_used(first, second) }
+  claim if succeeds { result.0.averages_used(first, second[delay..]) }
   claim if succeeds { result.1.bin_count() == result.0.layout.bin_count() }
 
   if first.size != second.size { fail Problem.different_sizes(first.size, second.size) }
   layout = choose(first.size, rate, resolution, options.overlap)
-  listed = segments.cut(layout, first, second)
+  if not (0 <= delay < first.size) { fail Problem.bad_delay(delay, first.size) }
+
+  // From here on, positions count along the first channel, whose last samples have no partner.
+  partners = second[delay..]
+  listed = segments.cut(layout, first, partners)
   used_count = listed.count(segment => segment.is_used())
   if used_count == 0 { fail Problem.no_complete_segment }
   if used_count == 1 { fail Problem.single_segment }
 
-  totals = add_up(first, second, listed, layout, options)
+  totals = add_up(first, partners, listed, layout, options)
   coherence = Coherence {
     layout,
     options,

@@ -9,6 +9,7 @@ pub type Problem =
   | no_complete_segment
   | single_segment
   | different_sizes(Size, Size)
+  | bad_delay(Int, Size)  // It holds the delay, and the channels' size.
   | overflow
   | bad_level(F64)
   | bad_band(F64, F64, F64)  // It holds the band's two ends, and half the sample rate.
@@ -25,6 +26,7 @@ Problem is Shown {
       :no_complete_segment => "every segment has a gap: a coarser resolution makes them shorter"
       :single_segment => "coherence needs two complete segments, since one always looks perfect"
       :different_sizes(first, second) => "one channel has {first} samples, and the other {second}"
+      :bad_delay(delay, size) => "the delay has to be from 0 to {size - 1} samples, not {delay}"
       :overflow => "the power is too large for a 64-bit float: use larger units"
       :bad_level(level) => "a confidence level has to be between 0 and 1, as 0.95 is, not {level}"
       :bad_band(low, high, top) => "a band has to run upward within 0 to {top}, not {low} to {high}"

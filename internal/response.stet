@@ -81,8 +81,9 @@ pub fn estimate(
   rate: F64,
   resolution: F64,
   options: Options,
+  delay: Int,
 ) -> Response {
-  (coherence, totals) = coherences.measure(first, second, rate, resolution, options)
+  (coherence, totals) = coherences.measure(first, second, rate, resolution, options, delay)
   layout = coherence.layout
   used_count = coherence.segments.count(segment => segment.is_used())
   sums = totals.sums()

@@ -1,0 +1,123 @@
+import math { pi }
+import welch { Options, Problem, Response, Segment, Status }
+import ../internal/plain
+import ./cases { is_about, tone, untouched }
+
+// Each second is a segment. Coherence has to give the same segments and values.
+fn by_seconds(first: [F64], second: [F64], delay: Int) -> Response {
+  response = welch.response(first, second, 8.0, 1.0, untouched, delay)
+  coherence = welch.coherence(first, second, 8.0, 1.0, untouched, delay)
+  expect coherence.segments == response.segments and coherence.values == response.coherence
+  response
+}
+
+fn statuses(first: [F64], second: [F64], delay: Int) -> List<Status> {
+  by_seconds(first, second, delay).segments.map(segment => segment.status)
+}
+
+// The reason for which both calls are refused.
+fn refusal(
+  first: [F64],
+  second: [F64],
+  delay: Int,
+  rate: F64 = 8.0,
+  resolution: F64 = 1.0,
+  options: Options = untouched,
+) -> Problem? {
+  _ = welch.coherence(first, second, rate, resolution, options, delay) catch problem {
+    expect welch.response(first, second, rate, resolution, options, delay) fails same
+      and same == problem
+    return problem
+  }
+
+  none
+}
+
+// A tone of 19 samples, and the same tripled and 3 samples late.
+const source = tone([2.0, 2.0]) + List.filled(3, 0.0)
+const tripled = List.filled(3, 9.0) + tone([6.0, 6.0])
+
+test "a tone that's tripled and 3 samples late" {
+  response = by_seconds(source, tripled, 3)
+  expect response.segments
+    == [Segment { start: 0, end: 8, status: :used }, Segment { start: 8, end: 16, status: :used }]
+  expect is_about(response.first_density[2], 2.0) and is_about(response.second_density[2], 18.0)
+  expect is_about(response.gain[2], 3.0) and is_about(response.phase[2], 0.0)
+  expect is_about(response.coherence[2], 1.0)
+}
+
+test "the phase and the cross density show what's left once the delay is taken out" {
+  first = List.filled_by(18, at => [2.0, 0.0, -2.0, 0.0][at % 4])
+  second = List.filled_by(18, at => [0.0, 6.0, 0.0, -6.0][at % 4])
+  (delay, phase) = each((0, -pi / 2.0), (1, 0.0), (2, pi / 2.0))
+  response = by_seconds(first, second, delay)
+  expect is_about(response.phase[2], phase) and is_about(response.gain[2], 3.0)
+  expect is_about(response.cross_density[2].real, 6.0 * phase.cos())
+  expect is_about(response.cross_density[2].imaginary, 6.0 * phase.sin())
+}
+
+test "a late tone that only partly follows the input" {
+  first = tone([4.0, 1.0]) + List.filled(5, 0.0)
+  response = by_seconds(first, List.filled(5, 7.0) + tone([1.0, 1.0]), 5)
+  expect is_about(response.coherence[2], 25.0 / 34.0) and is_about(response.gain[2], 5.0 / 17.0)
+
+  split = response.band_split(0.0, 4.0)
+  expect is_about(split.explained, 25.0 / 68.0) and is_about(split.unexplained, 9.0 / 68.0)
+  expect is_about(split.undecided, 0.0)
+}
+
+test "a gap's position counts along the first channel" {
+  var first = plain.noise(37, 1), second = plain.noise(37, 2)
+  second[20] = F64.nan()
+  expect statuses(first, second, 3) == [:used, :used, :skipped(17), :used]
+
+  first[18] = F64.nan()
+  expect statuses(first, second, 3) == [:used, :used, :skipped(17), :used]
+  expect statuses(first, second, 1) == [:used, :used, :skipped(18), :used]
+  expect statuses(first, second, 5) == [:used, :skipped(15), :skipped(18), :used]
+}
+
+test "a gap in the samples that the delay leaves out changes nothing" {
+  second = [F64.nan(), F64.infinity(), F64.nan()] + tone([6.0, 6.0])
+  expect by_seconds(source, second, 3) == by_seconds(source, tripled, 3)
+}
+
+test "a segment that reaches past the second channel's end is listed, and skipped" {
+  (first, second) = (plain.noise(32, 1), plain.noise(32, 2))
+  expect statuses(first, second, 1) == [:used, :used, :used, :skipped(31)]
+  expect statuses(first, second, 8) == [:used, :used, :used, :skipped(24)]
+  expect statuses(first, second, 9) == [:used, :used, :skipped(23), :skipped(24)]
+  expect statuses(first, second, 16) == [:used, :used, :skipped(16), :skipped(24)]
+}
+
+test "a delay that leaves fewer than two segments is refused as gaps would be" {
+  (first, second) = (plain.noise(32, 1), plain.noise(32, 2))
+  expect refusal(first, second, each(17, 24)) is some(:single_segment)
+  expect refusal(first, second, each(25, 31)) is some(:no_complete_segment)
+}
+
+test "a delay below 0, or of the channels' size or more, is refused" {
+  delay = each(-1, 19, 20, Int.min_value(), Int.max_value())
+  problem = refusal(source, tripled, delay) else panic("it's out of range")
+  expect problem == :bad_delay(delay, 19)
+  expect "{problem}" == "the delay has to be from 0 to 18 samples, not {delay}"
+}
+
+test "the sizes, the rate, the resolution and the overlap are refused before the delay" {
+  delay = each(-1, 3, 19)
+  expect refusal(source, tripled[1..], delay) is some(:different_sizes(19, 18))
+  expect refusal(source, tripled, delay, rate: 0.0) is some(:bad_rate(_))
+  expect refusal(source, tripled, delay, resolution: -1.0) is some(:bad_resolution(_))
+  expect refusal(source, tripled, delay, resolution: 4.0) is some(:resolution_too_coarse(_))
+  expect refusal(source, tripled, delay, resolution: 0.1) is some(:too_few_samples(_))
+  expect refusal(source, tripled, delay, options: Options { overlap: 1.0 }) is some(:bad_overlap(_))
+}
+
+test "the delay is refused before the segments are counted" {
+  expect refusal(source, List.filled(19, F64.nan()), -1) is some(:bad_delay(-1, 19))
+  expect refusal(source[..8], tripled[..8], 8) is some(:bad_delay(8, 8))
+}
+
+test "empty channels are still refused as too short, though 0 is their size" {
+  expect refusal([], [], 0) is some(:too_few_samples(_))
+}
