@@ -52,6 +52,16 @@ pub fn tone(size: Size, amplitude: F64, cycles: F64, period: F64) -> List<F64> {
 
 pub fn mix(a: [F64], b: [F64]) -> List<F64> { List.filled_by(a.size, at => a[at] + b[at]) }
 
+// The samples made late, after as many of `filler`, and cut off at the same size.
+pub fn late(samples: [F64], delay: Size, filler: F64 = 0.0) -> List<F64> {
+  List.filled_by(samples.size, at => if at < delay { filler } else { samples[at - delay] })
+}
+
+// What each sample of a first channel is paired with. It's NaN where the second has run out.
+pub fn partners(second: [F64], delay: Size) -> List<F64> {
+  List.filled_by(second.size, at => second.get(at + delay) else F64.nan())
+}
+
 // The textbook's weights, for a taper with this name.
 pub fn weights(taper: Str, length: Size) -> List<F64> {
   List.filled_by(length, at => {

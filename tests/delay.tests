@@ -1,7 +1,7 @@
 import math { pi }
 import welch { Options, Problem, Response, Segment, Status }
 import ../internal/plain
-import ./cases { is_about, tone, untouched }
+import ./cases { Case, Choices, is_about, real_cases, tone, untouched }
 
 // Each second is a segment. Coherence has to give the same segments and values.
 fn by_seconds(first: [F64], second: [F64], delay: Int) -> Response {
@@ -120,4 +120,61 @@ test "the delay is refused before the segments are counted" {
 
 test "empty channels are still refused as too short, though 0 is their size" {
   expect refusal([], [], 0) is some(:too_few_samples(_))
+}
+
+test "giving the delay restores the gain that it cost" {
+  first = plain.noise(6430, 1)
+  second = plain.late(first.map(sample => 0.5 * sample), 24)
+  gains = welch.response(first, second, 64.0, 1.0).gain.filter_map(gain => gain).sorted_by(x => x)
+  expect gains[gains.size / 2].is_near(0.19, 0.02)
+
+  response = welch.response(first, second, 64.0, 1.0, delay: 24)
+  expect response.segments.map(segment => segment.status) == List.filled(199, Status.used)
+  expect response.gain.all(gain => is_about(gain, 0.5))
+  expect response.phase.all(phase => is_about(phase, 0.0))
+  expect response.coherence.all(value => is_about(value, 1.0))
+}
+
+fn check_late_copy(case: Case, delay: Size, filler: F64) {
+  first = case.samples()
+  second = plain.late(first, delay, filler)
+  starts = plain.complete_starts(first[..first.size - delay], case.length, case.options.overlap)
+  if starts.size < 2 { return }
+
+  response = welch.response(first, second, case.rate, case.resolution(), case.options, delay)
+  used = response.segments.filter(segment => segment.is_used())
+  expect used.map(segment => Int(segment.start)) == starts
+  expect response.gain.filter_map(gain => gain).all(gain => is_about(gain, 1.0))
+  expect response.phase.filter_map(phase => phase).all(phase => is_about(phase, 0.0))
+  expect response.coherence.filter_map(value => value).all(value => is_about(value, 1.0))
+}
+
+test "a late copy has gain 1, phase 0 and coherence 1, whatever came before it" (
+  choices: Choices,
+  delay: u8,
+  filler: F64,
+) {
+  case = choices.short_case()
+  check_late_copy(case, Int(delay) % case.size, filler)
+}
+
+test "it does at real sizes and rates" { check_late_copy(each(real_cases), each(1, 600), 1e300) }
+
+test "a delay gives just what shifting by hand does, or is refused as that is" (
+  choices: Choices,
+  second_gap: u8?,
+  wanted: u8,
+) {
+  case = choices.short_case()
+  (first, second, delay) = (case.samples(), case.follower(second_gap), Int(wanted) % case.size)
+  (rate, resolution, options) = (case.rate, case.resolution(), case.options)
+  shifted = plain.partners(second, delay)
+  expected = welch.coherence(first, shifted, rate, resolution, options) catch problem {
+    expect refusal(first, second, delay, rate, resolution, options) == problem
+    return
+  }
+
+  expect welch.coherence(first, second, rate, resolution, options, delay) == expected
+  expect welch.response(first, second, rate, resolution, options, delay)
+    == welch.response(first, shifted, rate, resolution, options)
 }

@@ -93,12 +93,13 @@ test "a gap in the output takes that segment out of the input's density too" {
   expect by_seconds(first, second) fails :single_segment
 }
 
-fn compare_with_plain(case: Case, second_gap: u8?) {
-  (first, second) = (case.samples(), case.follower(second_gap))
+fn compare_with_plain(case: Case, second_gap: u8?, delay: Size = 0) {
+  (first, recorded) = (case.samples(), case.follower(second_gap))
+  second = plain.partners(recorded, delay)
   starts = plain.complete_starts(plain.mix(first, second), case.length, case.options.overlap)
   if starts.size < 2 { return }
 
-  response = welch.response(first, second, case.rate, case.resolution(), case.options)
+  response = welch.response(first, recorded, case.rate, case.resolution(), case.options, delay)
   (x, y) = (case.tapered(first, starts), case.tapered(second, starts))
   energy = plain.energy(plain.weights(case.options.taper.name, case.length))
   for bin in case.bins() {
@@ -126,6 +127,11 @@ fn compare_with_plain(case: Case, second_gap: u8?) {
 
 test "a response matches a plain version" (choices: Choices, second_gap: u8?) {
   compare_with_plain(choices.short_case(), second_gap)
+}
+
+test "it matches with any delay" (choices: Choices, second_gap: u8?, delay: u8) {
+  case = choices.short_case()
+  compare_with_plain(case, second_gap, Int(delay) % case.size)
 }
 
 test "it matches at real sizes and rates" { compare_with_plain(each(real_cases), none) }

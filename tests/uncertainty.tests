@@ -126,10 +126,12 @@ test "any floats give finite answers, or are refused for a reason" (pairs: List<
 }
 
 // Recordings at a rate of 64, whose output is `-gain` times the input, plus noise of variance 1.
-// The input is such noise too, or else a tone at each of `hertz`.
+// The input is such noise too, or else a tone at each of `hertz`. The output is `delay` samples
+// late, and the call is told so.
 data Trial {
   size: Size = 1344,
   gain: F64 = 2.0,
+  delay: Size = 0,
   options: Options = Options {},
   gaps: List<Int> = [],
   has_tones: Bool = false,
@@ -152,10 +154,11 @@ fn Trial.coverage(self) -> [F64; 2] {
   var gains = 0, phases = 0, tries = 0
   for seed in 0..@recordings {
     first = if @has_tones { copy tones } else { plain.noise(@size, u64(2 * seed)) }
-    var second = plain.mix(first.map(x => -@gain * x), plain.noise(@size, u64(2 * seed + 1)))
+    arriving = plain.late(first.map(x => -@gain * x), @delay)
+    var second = plain.mix(arriving, plain.noise(@size, u64(2 * seed + 1)))
     for gap in @gaps { second[gap] = F64.nan() }
 
-    response = welch.response(first, second, 64.0, 1.0, @options)
+    response = welch.response(first, second, 64.0, 1.0, @options, @delay)
     limits = response.uncertainty()
     for hertz in @hertz {
       found = limits[hertz] else continue
@@ -184,6 +187,12 @@ test "they do with other tapers, few segments, heavy overlap and many gaps" {
     Trial { gaps: List.filled_by(9, at => 100 + 140 * at) },
   )
 
+  expect trial.coverage().filter(fraction => not (0.93 <= fraction <= 0.97)) == []
+}
+
+test "they do for a late output, given its delay" {
+  set_time_limit(120s)
+  trial = each(Trial { size: 1368, delay: 24 }, Trial { delay: 500, gaps: [900] })
   expect trial.coverage().filter(fraction => not (0.93 <= fraction <= 0.97)) == []
 }
 
