@@ -1,4 +1,5 @@
-// Runs a minute of audio through the package, with short, long and prime-length segments.
+// Runs a minute of audio through the package, with short, long and prime-length segments, and
+// with a delay.
 
 import math { tau }
 import random
@@ -23,10 +24,29 @@ fn recording(seed: u64) -> List<F64> {
   samples
 }
 
+// A microphone 10 m from a loudspeaker hears half of its noise, 1,400 samples late.
+fn verify_distant_microphone(speaker: [F64]) {
+  heard = List.filled(1400, 0.0) + speaker[..sample_count - 1400].map(sample => 0.5 * sample)
+  response = welch.response(speaker, heard, rate, 10.0, delay: 1400)
+  verify(response.gain.all(gain => is_about(gain, 0.5)), "gain with a delay", 4800)
+  verify(response.phase.all(phase => is_about(phase, 0.0)), "phase with a delay", 4800)
+  verify(response.coherence.all(value => is_about(value, 1.0)), "coherence with a delay", 4800)
+
+  // Only the last segment reaches the samples that the microphone never heard.
+  skipped = response.segments.filter(segment => not segment.is_used())
+  statuses = skipped.map(segment => segment.status)
+  verify(statuses == [:skipped(sample_count - 1400)], "skipped with a delay", 4800)
+}
+
+fn is_about(value: F64?, expected: F64) -> Bool {
+  value is some(found) and found.is_near(expected, 1e-12)
+}
+
 fn main() {
   var first = recording(1)
   first[100] = F64.nan()
   second = recording(2)
+  verify_distant_microphone(second)
 
   // This is the first channel, upside down and twice as large, plus noise with a power of 1.
   var rng = random.new(3), output = List<F64>()
