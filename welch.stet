@@ -108,6 +108,27 @@ pub fn coherence(
 
   claim if succeeds { result.averages_used(first, second[delay..]) }
 
+  // No answer rests on a partner that's missing, or that was never recorded.
+  claim if succeeds {
+    every segment in result.segments {
+      if segment.status is :used {
+        has_no_gap(second, segment.start + delay, segment.end + delay)
+      }
+    }
+  }
+
+  // The sizes, the rate, the resolution and the overlap are refused first, whatever the delay.
+  claim if first.size != second.size { fails :different_sizes(_, _) }
+  claim if first.size == second.size
+      and choose(first.size, rate, resolution, options.overlap) fails reason {
+    fails own and identical(own, reason)
+  }
+
+  claim if first.size == second.size
+      and choose(first.size, rate, resolution, options.overlap) returns _ {
+    (fails :bad_delay(given, _) and given == delay) == not (0 <= delay < first.size)
+  }
+
   // `choose` accepts all valid numbers, and then two complete segments are enough.
   claim if first.size == second.size
       and 0 <= delay < first.size
