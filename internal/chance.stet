@@ -53,16 +53,21 @@ pub fn shares(
   var analyzer = Analyzer(layout.length, options)
   var recent = List<Group>(), totals = List.filled(powers.size, 0.0)
   for neighbors in listed.chunks(group_size) {
-    // An importer's `claim never panics` needs these sizes spelled out, here and below.
+    // An importer's `claim never panics` needs these sizes spelled out.
     invariant analyzer.length() == layout.length and totals.size == powers.size
+
+    // It needs each earlier group's too.
     invariant every earlier in recent { earlier.bins.size == powers.size }
 
     first = neighbors.first_where(segment => segment.is_used()) else continue
     var group = Group { start: first.start, bins: List.filled(powers.size, complex.zero) }
     for segment in neighbors {
+      // This is for an importer's `claim never panics`.
       invariant analyzer.length() == layout.length and group.bins.size == powers.size
 
       if not segment.is_used() { continue }
+
+      // So is this.
       prove segment.end - segment.start == layout.length
       analyzer.analyze(input[segment.start..segment.end])
       group.add(analyzer.bins, segment.start, scales, turns)
