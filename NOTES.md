@@ -8,7 +8,7 @@
 2. No segment that's used contains a missing sample, and none is skipped unless it does. With a delay, that goes by the paired samples, and a partner past the second channel's end is missing.
 3. Total power matches the tapered segments' mean energy, within rounding.
 4. Coherence from a single segment is refused, and so is a frequency response.
-5. A 95% confidence band holds the true density of steady noise about 95% of the time, even when segments overlap or are skipped.
+5. A 95% confidence band holds the true density of steady noise about 95% of the time, even when segments overlap or are skipped. That holds only where the density changes little over a few frequency steps.
 6. Neighboring frequency bands add up: no power is counted twice or lost between them.
 7. I never get a NaN or an overflowed number as my power, confidence limit or coherence, or in a frequency response. I get a refusal that says why.
 8. I never get a coherence value at a frequency where one segment holds more than 90% of both channels' power, whatever their units. A share that's within rounding of 90% may go either way.
@@ -16,12 +16,13 @@
 10. A frequency response has the segments, frequencies, layout, coherence values and chance threshold that coherence has. It refuses whatever coherence refuses, for the same reason.
 11. I get a gain and a phase exactly where I get a coherence value.
 12. A band's explained, unexplained and undecided parts are never negative, and add up to the second channel's power in that band over the used segments, within rounding. Each part adds up over neighboring bands.
-13. At 95%, the gain's limits and the phase's margin each hold the true value about 95% of the time, even when segments overlap or are skipped. That supposes steady Gaussian noise that's added to the output. They may be cautious where coherence is low or segments are few, and rough at the two frequencies at each end.
+13. At 95%, the gain's limits and the phase's margin each hold the true value about 95% of the time, even when segments overlap or are skipped. That supposes steady Gaussian noise that's added to the output, and holds only where the noise and the response change little over a few frequency steps. They may be cautious where coherence is low or segments are few, and rough at the two frequencies at each end.
 14. The gain's limits include the estimate and are never negative, and the margin is from 0 to π. A higher level never narrows either. Where coherence isn't above the chance threshold for that level, the low gain is 0 and the margin is π.
 15. With a delay of d, every answer of coherence and of a response comes from pairing the first channel's sample i with the second's sample i + d. Every position that's reported counts along the first channel.
 16. A delay changes neither the layout, the frequencies nor any segment's start or end. A delay of 0 is the same as none, and as fast.
 17. If the second channel is the first made late by d samples, and I give a delay of d, then every gain is 1, every phase is 0 and every coherence value is 1, within rounding.
 18. A delay below 0, or as large as the channels' size or larger, is refused with a reason that gives it. A refusal for the channels' sizes, the rate, the resolution or the overlap comes first.
+19. Two steady, unrelated noises stay below the 95% chance threshold about 95% of the time or more, except at the two frequencies at each end. That holds only where their densities change little over a few frequency steps.
 
 ## Other rules that a user would notice
 - NaN or an infinity marks a missing sample. A recording that marks its gaps another way, such as -999, has to be converted first.

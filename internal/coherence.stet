@@ -316,7 +316,8 @@ fn ratio(cross: F64, first: Tally, second: Tally, loudest: Powers) -> F64? {
 
 // The coherence that unrelated noisy channels stay below with a probability of about `level`, at
 // any one frequency. It's high when the segments are few or overlap heavily. It doesn't apply to
-// the two frequencies at each end of the spectrum, where chance reaches higher.
+// the two frequencies at each end of the spectrum, where chance reaches higher, or to a peak in
+// the noise that's narrower than a few frequency steps.
 pub fn Coherence.chance_threshold(self, level: F64 = 0.95) -> F64 fails Problem {
   confidence.check_level(level)
 

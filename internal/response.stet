@@ -202,7 +202,8 @@ pub fn Response.chance_threshold(self, level: F64 = 0.95) -> F64 fails Problem {
 
 // For each frequency that has a gain, limits that hold the true gain with a probability of about
 // `level`, and a margin that holds the true phase as often. They suppose steady Gaussian noise
-// that's added to the output, and are only rough at the two frequencies at each end.
+// that's added to the output, and that it and the response change little over a few frequency
+// steps. They're only rough at the two frequencies at each end.
 pub fn Response.uncertainty(self, level: F64 = 0.95) -> List<Uncertainty?> fails Problem {
   claim (fails :bad_level(_)) == not (0.0 < level < 1.0)
   claim if succeeds {

@@ -104,8 +104,9 @@ fn Totals.add(edit self, analyzer: Analyzer) {
 }
 
 // For each frequency, an interval that holds the true density with a probability of about `level`,
-// if the signal is steady noise. It allows for the power that removing the trend takes from the
-// lowest frequencies, and runs from 0 to infinity where that takes all of it.
+// if the signal is steady noise whose density changes little over a few frequency steps. It allows
+// for the power that removing the trend takes from the lowest frequencies, and runs from 0 to
+// infinity where that takes all of it.
 pub fn Spectrum.confidence_band(self, level: F64 = 0.95) -> List<Interval> fails Problem {
   claim (fails :bad_level(_)) == not (0.0 < level < 1.0)
   claim if succeeds {
