@@ -22,7 +22,7 @@
 16. A delay changes neither the layout, the frequencies nor any segment's start or end. A delay of 0 is the same as none, and as fast.
 17. If the second channel is the first made late by d samples, and I give a delay of d, then every gain is 1, every phase is 0 and every coherence value is 1, within rounding.
 18. A delay below 0, or as large as the channels' size or larger, is refused with a reason that gives it. A refusal for the channels' sizes, the rate, the resolution or the overlap comes first.
-19. Two steady, unrelated noises stay below the 95% chance threshold about 95% of the time or more, except at the two frequencies at each end. That holds only where their densities change little over a few frequency steps.
+19. Two steady, unrelated noises stay below the 95% chance threshold about 95% of the time or more, except at the two frequencies at each end. That holds only where their densities change little over a few frequency steps, and not for a tone.
 
 ## Other rules that a user would notice
 - NaN or an infinity marks a missing sample. A recording that marks its gaps another way, such as -999, has to be converted first.
@@ -43,6 +43,6 @@
 - A phase is above -π and up to π, so an inverted copy has π. With any noise or rounding, it can come out just above -π instead.
 - A cross density of exactly 0 has gain 0 and phase 0, where there's a coherence value. One that only a huge rate has rounded to 0 keeps its true gain and phase.
 - A band's split is refused as an overflow if its three parts together are too large for a float, though each would fit.
-- The low gain can be 0 and the margin π though coherence is above the chance threshold. The threshold supposes a noisy input, and a steady tone in overlapping segments needs a little more.
+- The low gain can be 0 and the margin π though coherence is above the chance threshold.
 - The limits never suppose less noise than a coherence value's rounding could hide, so even an exact copy's are some 1e-8 of the gain apart.
 - A high gain that's too large for a float refuses the whole uncertainty at that level, though its response was accepted.
