@@ -186,3 +186,15 @@ test "two responses can be compared" {
   expect by_seconds(tone([1.0, 2.0]), tone([1.0, 1.0]))
     != by_seconds(tone([1.0, 2.0]), tone([2.0, 2.0]))
 }
+
+test "a resolution that's too coarse is refused with the true limit" {
+  (x, y, resolution) = (plain.noise(1000, 1), plain.noise(1000, 2), each(4.0, 100.0))
+  reason = "the resolution has to be less than 4, which is half the rate"
+  expect welch.spectrum(x, 8.0, resolution) fails problem and "{problem}" == reason
+  expect welch.coherence(x, y, 8.0, resolution) fails problem and "{problem}" == reason
+  expect welch.response(x, y, 8.0, resolution) fails problem and "{problem}" == reason
+
+  expect welch.spectrum(x, 8.0, 3.9).layout.length == 3
+  expect welch.coherence(x, y, 8.0, 3.9).layout.length == 3
+  expect welch.response(x, y, 8.0, 3.9).layout.length == 3
+}
