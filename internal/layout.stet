@@ -16,9 +16,10 @@ spec fn is_in_range(rate: F64, resolution: F64, overlap: F64) -> Bool {
   0.0 < rate <= F64.max_value() and 0.0 < resolution <= F64.max_value() and 0.0 <= overlap < 1.0
 }
 
-// Says that each number is in range, and that the recording is long enough for the resolution.
+// Says that each number is in range, that the resolution is less than half the rate by more than
+// rounding, and that the recording is long enough for it.
 pub spec fn is_valid(sample_count: Size, rate: F64, resolution: F64, overlap: F64) -> Bool {
-  is_in_range(rate, resolution, overlap) and 3.0 <= rate / resolution <= F64(sample_count)
+  is_in_range(rate, resolution, overlap) and 2.0 + 1e-14 <= rate / resolution <= F64(sample_count)
 }
 
 // Chooses the shortest segment that gives the resolution that's wanted, or a finer one.
@@ -38,6 +39,10 @@ pub fn choose(sample_count: Size, rate: F64, resolution: F64, overlap: F64) -> L
 
   // A number that's out of range is refused.
   claim if succeeds { is_in_range(rate, resolution, overlap) }
+
+  // Every resolution that's accepted is less than half the rate, which is the limit that's given.
+  claim if succeeds { rate / resolution > 2.0 }
+  claim if fails :resolution_too_coarse(limit) { limit == rate / 2.0 }
 
   // No list is longer than 2^48, and a float holds every whole number up to there.
   claim if sample_count <= 1 << 48 and is_valid(sample_count, rate, resolution, overlap) {

@@ -50,6 +50,21 @@ test refusal {
   99, 30.0, 15.0  => "the resolution has to be 10 or finer"
 }
 
+test "the limit in a refusal is just where resolutions start to be refused" (
+  tenths: u32,
+  wanted: F64,
+) {
+  rate = (F64(tenths) + 1.0) / 10.0
+  _ = choose(99, rate, rate + wanted.abs(), 0.5) catch problem {
+    :resolution_too_coarse(limit) = problem else return
+    expect choose(99, rate, limit, 0.5) fails :resolution_too_coarse(_)
+    expect choose(99, rate, limit * (1.0 - 1e-14), 0.5) succeeds
+    return
+  }
+
+  panic("a segment can't be one sample")
+}
+
 expect choose(99, 1e300, 1e-300, 0.5) fails :too_few_samples(_)
 expect choose(99, 1e-300, 1e300, 0.5) fails :resolution_too_coarse(_)
 
