@@ -28,7 +28,7 @@
 - NaN or an infinity marks a missing sample. A recording that marks its gaps another way, such as -999, has to be converted first.
 - Resolution is the spacing of the frequencies. With the default taper, two tones have to be about three such steps apart to show as two peaks.
 - A tapered segment's mean energy is the sum of its squared samples, after its trend is removed and it's tapered, divided by the sum of the taper's squared weights. So a sine of amplitude A totals A²/2 under every taper.
-- A segment has at least 3 samples, so a resolution of half the rate or more is refused.
+- A segment has at least 3 samples, so a resolution of half the rate or more is refused, with a reason that gives half the rate. One that's within rounding of that, such as 3.9999999999999996 at a rate of 8, counts as half the rate.
 - The overlap is rounded down to a whole number of samples. That goes by the number as it was written, so 0.29 of 100 samples is 29.
 - Segments stay on a fixed grid from the first sample. They aren't moved to fit between gaps.
 - A band that reaches below 0 or above half the rate is refused, and not trimmed.

@@ -55,9 +55,7 @@ pub fn choose(sample_count: Size, rate: F64, resolution: F64, overlap: F64) -> L
 
   needed = round_up(rate / resolution)
   length = needed.to_int(0, sample_count) else fail Problem.too_few_samples(needed)
-  if length < shortest_segment {
-    fail Problem.resolution_too_coarse(rate / F64(shortest_segment))
-  }
+  if length < shortest_segment { fail Problem.resolution_too_coarse(rate / 2.0) }
 
   // This rounds down, but in floats 0.7 * 360 is just under the 252 that was meant. The exact
   // product is below `length`, so the clamp could only ever undo a rounding.

@@ -47,7 +47,7 @@ test refusal {
   100, 100.0, 1.0 => "none"
   99, 100.0, 1.0  => "this resolution needs at least 100 samples"
   0, 100.0, 1.0   => "this resolution needs at least 100 samples"
-  99, 30.0, 15.0  => "the resolution has to be 10 or finer"
+  99, 30.0, 15.0  => "the resolution has to be less than 15, which is half the rate"
 }
 
 test "the limit in a refusal is just where resolutions start to be refused" (

@@ -4,7 +4,7 @@ pub type Problem =
   | bad_rate(F64)
   | bad_resolution(F64)
   | bad_overlap(F64)
-  | resolution_too_coarse(F64)  // It holds the coarsest resolution that's possible.
+  | resolution_too_coarse(F64)  // It holds half the rate, which a resolution has to be less than.
   | too_few_samples(F64)        // It holds the number needed, which can be too large for an Int.
   | no_complete_segment
   | single_segment
@@ -21,7 +21,8 @@ Problem is Shown {
       :bad_rate(rate) => "the sample rate has to be a finite number above 0, not {rate}"
       :bad_resolution(wanted) => "the resolution has to be a finite number above 0, not {wanted}"
       :bad_overlap(overlap) => "the overlap has to be at least 0 and less than 1, not {overlap}"
-      :resolution_too_coarse(coarsest) => "the resolution has to be {coarsest} or finer"
+      :resolution_too_coarse(top) =>
+        "the resolution has to be less than {top}, which is half the rate"
       :too_few_samples(needed) => "this resolution needs at least {needed} samples"
       :no_complete_segment => "every segment has a gap: a coarser resolution makes them shorter"
       :single_segment => "coherence needs two complete segments, since one always looks perfect"
