@@ -96,6 +96,38 @@ test "a delay that leaves fewer than two segments is refused as gaps would be" {
   expect refusal(first, second, each(25, 31)) is some(:no_complete_segment)
 }
 
+// The reason at a rate of 64, where segments of 64 samples start every 32.
+fn reason(first: [F64], second: [F64], delay: Int) -> Text {
+  problem = refusal(first, second, delay, 64.0, 1.0, Options {}) else return "none"
+  "{problem}"
+}
+
+test "a delay that's too long is refused with the longest that isn't, before any gap" {
+  var first = plain.noise(1000, 1)
+  second = plain.noise(1000, 2)
+  listed = welch.response(first, second, 64.0, 1.0, delay: 904).segments
+  expect listed.count(segment => segment.is_used()) == 2
+  expect welch.coherence(first, second, 64.0, 1.0, delay: 904).segments == listed
+
+  if each(false, true) { first[10] = F64.nan() }
+  delay = each(905, 950)
+  expect reason(first, second, delay)
+    == "a delay of {delay} leaves fewer than two segments: the longest that leaves two is 904"
+  expect reason(first, second, 1000) == "the delay has to be from 0 to 999 samples, not 1000"
+}
+
+test "with a delay and room for one segment, the reason is that two are needed" {
+  first = each(plain.noise(70, 1), List.filled(70, F64.nan()))
+  expect reason(first, plain.noise(70, 2), each(1, 10, 69))
+    == "coherence needs two complete segments, since one always looks perfect"
+}
+
+test "gaps are still the reason where the delay isn't" {
+  (size, delay) = each((1000, 10), (1000, 904), (70, 0))
+  expect reason(List.filled(size, F64.nan()), plain.noise(size, 2), delay)
+    == "every segment has a gap: a coarser resolution makes them shorter"
+}
+
 test "a delay below 0, or of the channels' size or more, is refused" {
   delay = each(-1, 19, 20, Int.min_value(), Int.max_value())
   problem = refusal(source, tripled, delay) else panic("it's out of range")
