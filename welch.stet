@@ -117,6 +117,11 @@ pub fn coherence(
     }
   }
 
+  // Gaps are never the reason if neither channel has one.
+  claim if has_no_gap(first, 0, first.size) and has_no_gap(second, 0, second.size) {
+    never (fails :no_complete_segment)
+  }
+
   // The sizes, the rate, the resolution and the overlap are refused first, whatever the delay.
   claim if first.size != second.size { fails :different_sizes(_, _) }
   claim if first.size == second.size
