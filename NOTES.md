@@ -1,8 +1,5 @@
 # Notes
 
-## Open questions about the spec
-- With a delay of d, the first channel's last d samples have no partner. The ticket keeps every segment in place, but doesn't say what becomes of one that reaches them. Is it right to skip it? For now, a partner past the end counts as a missing sample, which keeps rules 1 and 2. So a recording with no NaN can have skipped segments, and a long delay can get it refused for having fewer than two left.
-
 ## Rules that must always hold
 1. Every segment is listed, as used or as skipped.
 2. No segment that's used contains a missing sample, and none is skipped unless it does. With a delay, that goes by the paired samples, and a partner past the second channel's end is missing.
@@ -21,8 +18,9 @@
 15. With a delay of d, every answer of coherence and of a response comes from pairing the first channel's sample i with the second's sample i + d. Every position that's reported counts along the first channel.
 16. A delay changes neither the layout, the frequencies nor any segment's start or end. A delay of 0 is the same as none, and as fast.
 17. If the second channel is the first made late by d samples, and I give a delay of d, then every gain is 1, every phase is 0 and every coherence value is 1, within rounding.
-18. A delay below 0, or as large as the channels' size or larger, is refused with a reason that gives it. A refusal for the channels' sizes, the rate, the resolution or the overlap comes first.
+18. A delay below 0, or as large as the channels' size or larger, is refused with a reason that gives it. One in range that leaves fewer than two segments with all their partners is refused with the longest that would leave two, or, if it's above 0 and there's room for only one, because two are needed. Those come before any reason about gaps. A refusal for the channels' sizes, the rate, the resolution or the overlap comes first.
 19. Two steady, unrelated noises stay below the 95% chance threshold about 95% of the time or more, except at the two frequencies at each end. That holds only where their densities change little over a few frequency steps, and not for a tone.
+20. I'm never told of a gap when neither channel has a missing sample.
 
 ## Other rules that a user would notice
 - NaN or an infinity marks a missing sample. A recording that marks its gaps another way, such as -999, has to be converted first.

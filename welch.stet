@@ -81,7 +81,7 @@ pub fn spectrum(
 // same moments. A segment is skipped if either has a gap in it, and at least two have to be left.
 //
 // If `second` is `delay` samples late, its sample `i + delay` is paired with `first[i]`. Positions
-// count along `first`, and a partner that would lie past the end of `second` is a gap.
+// count along `first`, and a partner that would lie past the end of `second` is missing.
 pub fn coherence(
   first: [F64],
   second: [F64],
@@ -132,6 +132,19 @@ pub fn coherence(
   claim if first.size == second.size
       and choose(first.size, rate, resolution, options.overlap) returns _ {
     (fails :bad_delay(given, _) and given == delay) == not (0 <= delay < first.size)
+  }
+
+  // A delay that leaves the second segment short of partners is refused, whatever gaps there are.
+  claim if first.size == second.size
+      and 0 <= delay < first.size
+      and choose(first.size, rate, resolution, options.overlap) returns chosen {
+    second_end = chosen.step + chosen.length
+    if second_end > first.size {
+      if delay > 0 { fails :single_segment }
+    } else {
+      (fails :delay_too_long(given, most) and given == delay and second_end + most == second.size)
+        == (second_end + delay > second.size)
+    }
   }
 
   // `choose` accepts all valid numbers, and then two complete segments are enough.

@@ -94,7 +94,7 @@ pub fn measure(
 
   if first.size != second.size { fail Problem.different_sizes(first.size, second.size) }
   layout = choose(first.size, rate, resolution, options.overlap)
-  if not (0 <= delay < first.size) { fail Problem.bad_delay(delay, first.size) }
+  check_delay(delay, first.size, layout)
 
   // From here on, positions count along the first channel, whose last samples have no partner.
   partners = second[delay..]
@@ -115,6 +115,16 @@ pub fn measure(
   }
 
   (coherence, totals)
+}
+
+// Refuses a delay that would leave fewer than two segments even if there were no gaps.
+fn check_delay(delay: Int, size: Size, layout: Layout) {
+  if not (0 <= delay < size) { fail Problem.bad_delay(delay, size) }
+
+  // The second segment needs a partner for its last sample.
+  longest = size - (layout.step + layout.length)
+  if longest < 0 and delay > 0 { fail Problem.single_segment }
+  if 0 <= longest < delay { fail Problem.delay_too_long(delay, longest) }
 }
 
 // How many segments have power in a bin. Counting stops at 2, which is enough.

@@ -9,7 +9,8 @@ pub type Problem =
   | no_complete_segment
   | single_segment
   | different_sizes(Size, Size)
-  | bad_delay(Int, Size)  // It holds the delay, and the channels' size.
+  | bad_delay(Int, Size)       // It holds the delay, and the channels' size.
+  | delay_too_long(Int, Size)  // It holds the delay, and the longest that leaves two segments.
   | overflow
   | bad_level(F64)
   | bad_band(F64, F64, F64)  // It holds the band's two ends, and half the sample rate.
@@ -28,6 +29,7 @@ Problem is Shown {
       :single_segment => "coherence needs two complete segments, since one always looks perfect"
       :different_sizes(first, second) => "one channel has {first} samples, and the other {second}"
       :bad_delay(delay, size) => "the delay has to be from 0 to {size - 1} samples, not {delay}"
+      :delay_too_long(delay, longest) => "a delay of {delay} leaves fewer than two segments: the longest that leaves two is {longest}"
       :overflow => "the power is too large for a 64-bit float: use larger units"
       :bad_level(level) => "a confidence level has to be between 0 and 1, as 0.95 is, not {level}"
       :bad_band(low, high, top) => "a band has to run upward within 0 to {top}, not {low} to {high}"

@@ -90,10 +90,10 @@ test "a segment that reaches past the second channel's end is listed, and skippe
   expect statuses(first, second, 16) == [:used, :used, :skipped(16), :skipped(24)]
 }
 
-test "a delay that leaves fewer than two segments is refused as gaps would be" {
+test "a delay that leaves fewer than two segments is refused as too long" {
   (first, second) = (plain.noise(32, 1), plain.noise(32, 2))
-  expect refusal(first, second, each(17, 24)) is some(:single_segment)
-  expect refusal(first, second, each(25, 31)) is some(:no_complete_segment)
+  delay = each(17, 24, 25, 31)
+  expect refusal(first, second, delay) == Problem.delay_too_long(delay, 16)
 }
 
 // The reason at a rate of 64, where segments of 64 samples start every 32.
@@ -192,7 +192,19 @@ test "a late copy has gain 1, phase 0 and coherence 1, whatever came before it" 
 
 test "it does at real sizes and rates" { check_late_copy(each(real_cases), each(1, 600), 1e300) }
 
-test "a delay gives just what shifting by hand does, or is refused as that is" (
+// What's wrong with a delay that would leave fewer than two segments of a recording with no gap.
+fn delay_problem(case: Case, delay: Size) -> Problem? {
+  silence = List.filled(case.size, 0.0)
+  workable = List.filled_by(case.size, tried => tried).filter(tried => {
+    plain.complete_starts(silence[tried..], case.length, case.options.overlap).size >= 2
+  })
+
+  if delay == 0 or workable.has(delay) { return none }
+  longest = workable.max() else return Problem.single_segment
+  Problem.delay_too_long(delay, longest)
+}
+
+test "a delay gives just what shifting by hand does, or is refused as that is unless it's too long" (
   choices: Choices,
   second_gap: u8?,
   wanted: u8,
@@ -202,7 +214,8 @@ test "a delay gives just what shifting by hand does, or is refused as that is" (
   (rate, resolution, options) = (case.rate, case.resolution(), case.options)
   shifted = plain.partners(second, delay)
   expected = welch.coherence(first, shifted, rate, resolution, options) catch problem {
-    expect refusal(first, second, delay, rate, resolution, options) == problem
+    expect refusal(first, second, delay, rate, resolution, options)
+      == (delay_problem(case, delay) else problem)
     return
   }
 
