@@ -23,7 +23,7 @@ pub data Fit {
 }
 
 // What a level means for one recording. `limit` and `radius` are in standard errors.
-pub data Bounds { threshold: F64, limit: F64, radius: F64 }
+pub data Bounds { threshold: F64, limit: F64, radius: F64, least_share: F64 }
 
 // `freedom` is the degrees of freedom of a channel's density.
 pub fn Bounds.new(freedom: F64, level: F64) -> Bounds {
@@ -34,11 +34,15 @@ pub fn Bounds.new(freedom: F64, level: F64) -> Bounds {
     threshold: confidence.chance_threshold(freedom, level),
     limit: student.limit(left, level),
     radius: student.radius(left, level),
+    // Away from a tone, the terms of a chance share can all but cancel, and what it leaves out then
+    // outweighs it. A noisy input's share is 2 / freedom, and the share at a tone is over half of
+    // that. So neither is affected by supposing at least a quarter.
+    least_share: 0.5 / freedom,
   }
 }
 
 pub fn Fit.uncertainty(self, bounds: Bounds) -> Uncertainty {
-  error = @standard_error()
+  error = @standard_error(max(@chance_share, bounds.least_share))
   high_gain = @gain + @amplitude_ratio * (bounds.limit * error)
   if not high_gain.is_finite() { fail Problem.overflow }
 
@@ -57,12 +61,13 @@ pub fn Fit.uncertainty(self, bounds: Bounds) -> Uncertainty {
   }
 }
 
-// The standard error of each part of the fit, as a fraction of `amplitude_ratio`.
-fn Fit.standard_error(self) -> F64 {
+// The standard error of each part of the fit, as a fraction of `amplitude_ratio`, if `share` of the
+// noise gets into it.
+fn Fit.standard_error(self, share: F64) -> F64 {
   // Both shares are rounded, so neither can show that the noise is exactly 0.
   unexplained = max(1.0 - @coherence, F64.epsilon())
-  chance = @chance_share.clamp(F64.epsilon(), 1.0 - F64.epsilon())
-  (unexplained / 2.0 * chance / (1.0 - chance)).sqrt()
+  left_over = max(1.0 - @chance_share, F64.epsilon())
+  (unexplained / 2.0 * share / left_over).sqrt()
 }
 
 // The low gain as a fraction of the estimate, given the limit and the radius as fractions of it.
