@@ -8,18 +8,31 @@
 // first sample. If the noise in segments i and j has a correlation of r[i][j], the share is
 //
 //   Σ r[i][j] · Re(conj(x[i]) · x[j]) / (n · Σ |x[i]|²)
+//
+// That leaves out the trend's removal, and the noise that leaks in from the bin's mirror image.
+// Both fade with distance from the spectrum's ends, so the bins near those are worked out in full.
 
 import math
 import ./analyzer { Analyzer }
 import ./complex { Complex }
+import ./influence { Influences }
 import ./layout { Layout }
 import ./options { Options }
 import ./segments { Segment, has_no_gap, lists_all }
-import ./taper
+import ./taper { Taper }
 
 // If more segments than this overlap, neighbors are nearly the same. They're then added up in
 // groups, which keeps the time and the memory in proportion to a spectrum's.
 const most_overlapping = 32
+
+// The noise can move a fit more in one direction than in another. `mean` is the share, averaged
+// over all directions, and `lean` is 0 if they're all alike.
+pub data Share { mean: F64, lean: Complex = complex.zero }
+
+// What the share would be if the noise moved the fit in every direction as it does at this angle.
+pub fn Share.toward(self, angle: F64) -> F64 {
+  @mean + @lean.re * (2.0 * angle).cos() + @lean.im * (2.0 * angle).sin()
+}
 
 // Some neighboring segments' bins, added up, and where the first of them starts.
 data Group { start: Size, bins: List<Complex> }
@@ -32,7 +45,7 @@ pub fn shares(
   listed: [Segment],
   layout: Layout,
   options: Options,
-) -> List<F64> {
+) -> List<Share> {
   require powers.size == layout.bin_count()
   proved require lists_all(listed, layout.length, layout.step, input.size)
   proved require every segment in listed {
@@ -49,6 +62,13 @@ pub fn shares(
 
   // Dividing by the power first keeps the products from overflowing.
   scales = powers.map(power => if power > 0.0 { 1.0 / power.sqrt() } else { 0.0 })
+
+  var edges = List<Influences>()
+  for bin in 0..powers.size {
+    if is_edge(bin, powers.size, options.taper) {
+      edges.push(Influences(bin, weights, options.trend))
+    }
+  }
 
   var analyzer = Analyzer(layout.length, options)
   var recent = List<Group>(), totals = List.filled(powers.size, 0.0)
@@ -71,6 +91,9 @@ pub fn shares(
       prove segment.end - segment.start == layout.length
       analyzer.analyze(input[segment.start..segment.end])
       group.add(analyzer.bins, segment.start, scales, turns)
+      for edit edge in edges {
+        edge.add(analyzer.bins[edge.bin].scaled(scales[edge.bin]), segment.start)
+      }
     }
 
     add_products(edit totals, group.bins, group.bins, 1.0)
@@ -83,7 +106,24 @@ pub fn shares(
     recent.push(group)
   }
 
-  totals.map(total => total / F64(used_count))
+  count = F64(used_count)
+  var found = totals.map(total => Share { mean: total / count })
+  for edge in edges {
+    moments = edge.moments()
+    found[edge.bin] = Share {
+      mean: moments.power / count,
+      lean: moments.square.scaled(1.0 / count),
+    }
+  }
+
+  found
+}
+
+// Says whether a bin is worked out in full. For the others, the formula at the top is good to about
+// 4% of a standard error. Nothing is promised of the two at each end.
+fn is_edge(bin: Size, bin_count: Size, shape: Taper) -> Bool {
+  from_end = min(bin, bin_count - 1 - bin)
+  from_end >= 2 and if shape is :rectangular { from_end < 12 } else { bin == 2 }
 }
 
 fn Group.distance(self, other: Group) -> Size { (@start - other.start).abs() }

@@ -1,5 +1,6 @@
 import ./plain
 import ./taper { Taper }
+import ./trend { Trend }
 
 fn shares_of(input: [F64], length: Size, options: Options) -> List<F64> {
   chosen = layout.choose(input.size, F64(length), 1.0, options.overlap)
@@ -7,6 +8,7 @@ fn shares_of(input: [F64], length: Size, options: Options) -> List<F64> {
   energy = F64(length) * plain.energy(plain.weights(options.taper.name, length))
   powers = List.filled_by(length / 2 + 1, bin => plain.cross(x, x, bin).0 / energy)
   shares(input, powers, segments.cut(chosen, input, input), chosen, options)
+    .map(share => share.mean)
 }
 
 fn plain_segments(samples: [F64], length: Size, options: Options) -> List<List<F64>> {
@@ -57,6 +59,14 @@ test "a share matches a plain version, with any overlap, taper and gaps" {
   for bin in [0, 3, 4, 7] {
     expect found[bin].is_near(plain_share(input, length, options, bin), 1e-12)
   }
+}
+
+test "near the ends, it matches with any trend" {
+  (shape, bin) = each((Taper.rectangular, 2), (Taper.rectangular, 6), (Taper.hann, 2))
+  options = Options { overlap: each(0.5, 0.99), trend: each(Trend.all), taper: shape }
+  input = input_of(70, each(0.0, 50.0), [30, 33])
+  found = shares_of(input, 16, options)
+  expect found[bin].is_near(plain_share(input, 16, options, bin), 1e-12)
 }
 
 test "grouping segments that are one sample apart changes it little" {

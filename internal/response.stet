@@ -2,7 +2,7 @@
 
 import math { pi }
 import ./bands
-import ./chance
+import ./chance { Share }
 import ./coherence as coherences { Coherence, Sums }
 import ./complex { Complex }
 import ./confidence
@@ -135,7 +135,7 @@ fn densities(powers: [F64], layout: Layout) -> List<F64> {
 }
 
 // This goes by the sums and not the densities, which a high rate can round toward 0.
-fn fit_each(sums: [Sums], coherence: [F64?], chance_shares: [F64]) -> List<Fit?> {
+fn fit_each(sums: [Sums], coherence: [F64?], chance_shares: [Share]) -> List<Fit?> {
   require sums.size == coherence.size == chance_shares.size
 
   claim if succeeds { result.size == sums.size } else { fails :overflow }

@@ -57,7 +57,7 @@ fn count_pairs(segments: [Segment], steps: Size) -> Int {
 
 // Returns none if removing the trend leaves nothing in this bin.
 pub fn Model.scatter(self, bin: Size) -> Scatter? {
-  probes = @probes(bin)
+  probes = probes_for(bin, @weights, @trend)
   energy = math.dot(probes[0], probes[0]) + math.dot(probes[1], probes[1])
   retained = energy / math.dot(@weights, @weights)
   if retained < least_retained { return none }
@@ -86,16 +86,18 @@ pub fn Model.middle_freedom(self) -> F64 {
 }
 
 // Removing a trend is a symmetric projection, so it can be done to the probe and not the segment.
-fn Model.probes(self, bin: Size) -> [List<F64>; 2] {
+pub fn probes_for(bin: Size, weights: [F64], removed: Trend) -> [List<F64>; 2] {
+  require weights.size >= 2
+
   var real = List<F64>(), imaginary = List<F64>(), phase = 0
-  for weight in @weights {
-    point = complex.clockwise(phase, @layout.length).scaled(weight)
+  for weight in weights {
+    point = complex.clockwise(phase, weights.size).scaled(weight)
     real.push(point.re)
     imaginary.push(point.im)
-    phase = (phase + bin) % @layout.length
+    phase = (phase + bin) % weights.size
   }
 
-  trend.remove(@trend, edit real)
-  trend.remove(@trend, edit imaginary)
+  trend.remove(removed, edit real)
+  trend.remove(removed, edit imaginary)
   [real, imaginary]
 }

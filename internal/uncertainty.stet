@@ -1,11 +1,12 @@
 // How far a gain and a phase can be trusted.
 //
-// At each frequency they're a least-squares fit of one complex number, with an error that's as
-// likely in any direction. The part of it along the true value moves the gain, and the part across
-// turns the phase. So each goes by the limit for one part. The circle that holds the whole error is
-// wider, and would hold each of them over 98% of the time at a level of 95%.
+// At each frequency they're a least-squares fit of one complex number. The part of its error along
+// the true value moves the gain, and the part across turns the phase. So each goes by the limit for
+// one part. The circle that holds the whole error is wider, and would hold each of them over 98% of
+// the time at a level of 95%.
 
 import math { pi }
+import ./chance { Share }
 import ./confidence
 import ./problem { Problem }
 import ./student
@@ -19,7 +20,7 @@ pub data Fit {
   phase: F64,
   coherence: F64,
   amplitude_ratio: F64,  // The output's amplitude over the input's, noise and all.
-  chance_share: F64,     // The share of the output's noise that passes for a response, on average.
+  chance_share: Share,   // The share of the output's noise that passes for a response, on average.
 }
 
 // What a level means for one recording. `limit` and `radius` are in standard errors.
@@ -42,32 +43,33 @@ pub fn Bounds.new(freedom: F64, level: F64) -> Bounds {
 }
 
 pub fn Fit.uncertainty(self, bounds: Bounds) -> Uncertainty {
-  error = @standard_error(max(@chance_share, bounds.least_share))
-  high_gain = @gain + @amplitude_ratio * (bounds.limit * error)
+  along = @standard_error(@phase, bounds)
+  across = @standard_error(@phase + pi / 2.0, bounds)
+  high_gain = @gain + @amplitude_ratio * (bounds.limit * along)
   if not high_gain.is_finite() { fail Problem.overflow }
 
-  // If the circle reaches 0, there may be no response at all. For separate segments, that's the
-  // same as not passing the threshold.
-  relative_error = error / @coherence.sqrt()
-  (limit, radius) = (bounds.limit * relative_error, bounds.radius * relative_error)
+  // If the circle reaches 0, there may be no response at all. For separate segments, that's about
+  // the same as not passing the threshold.
+  size = @coherence.sqrt()
+  radius = bounds.radius * (max(along, across) / size)
   if not (@coherence > bounds.threshold and radius < 1.0) {
     return Uncertainty { low_gain: 0.0, high_gain, phase_margin: pi }
   }
 
   Uncertainty {
-    low_gain: @gain * low_fraction(limit, radius),
+    low_gain: @gain * low_fraction(bounds.limit * (along / size), radius),
     high_gain,
-    phase_margin: limit.asin(),
+    phase_margin: (bounds.limit * (across / size)).asin(),
   }
 }
 
-// The standard error of each part of the fit, as a fraction of `amplitude_ratio`, if `share` of the
-// noise gets into it.
-fn Fit.standard_error(self, share: F64) -> F64 {
+// The standard error of the fit's part at one angle, as a fraction of `amplitude_ratio`.
+fn Fit.standard_error(self, angle: F64, bounds: Bounds) -> F64 {
   // Both shares are rounded, so neither can show that the noise is exactly 0.
   unexplained = max(1.0 - @coherence, F64.epsilon())
-  left_over = max(1.0 - @chance_share, F64.epsilon())
-  (unexplained / 2.0 * share / left_over).sqrt()
+  left_over = max(1.0 - @chance_share.mean, F64.epsilon())
+  chance = max(@chance_share.toward(angle), bounds.least_share)
+  (unexplained / 2.0 * chance / left_over).sqrt()
 }
 
 // The low gain as a fraction of the estimate, given the limit and the radius as fractions of it.

@@ -205,6 +205,14 @@ test "they do when the input is a steady tone, as a motor's is" {
   expect trial.coverage().filter(fraction => not (0.93 <= fraction <= 0.97)) == []
 }
 
+// Removing a line takes more from the sine in this bin than from the cosine.
+test "they do at a tone whose gain and phase get different amounts of the noise" {
+  set_time_limit(120s)
+  options = Options { taper: :rectangular }
+  trial = Trial { options, has_tones: true, hertz: [2], recordings: 2000 }
+  expect trial.coverage().filter(fraction => not (0.935 <= fraction <= 0.965)) == []
+}
+
 test "where the gain is weak or the segments are nearly the same, they err toward caution" {
   set_time_limit(120s)
   trial = each(
