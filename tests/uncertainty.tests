@@ -213,6 +213,16 @@ test "they do at a tone whose gain and phase get different amounts of the noise"
   expect trial.coverage().filter(fraction => not (0.935 <= fraction <= 0.965)) == []
 }
 
+test "they do when the noise is so faint that coherence is within rounding of 1" {
+  set_time_limit(120s)
+  trial = each(
+    Trial { size: 6400, gain: 3e7 },
+    Trial { size: 6400, gain: 1e7, has_tones: true, hertz: List.filled_by(7, at => 4 + 4 * at) },
+  )
+
+  expect trial.coverage().filter(fraction => not (0.93 <= fraction <= 0.97)) == []
+}
+
 test "where the gain is weak or the segments are nearly the same, they err toward caution" {
   set_time_limit(120s)
   trial = each(
