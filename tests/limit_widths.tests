@@ -93,7 +93,7 @@ const overlaps = [0.5, 0.0, 0.1, 0.25, 0.34, 0.6, 0.67, 0.75, 0.8, 0.9, 0.95, 0.
 type Length = Int where 8 <= it <= 120
 type OverlapChoice = Int where 0 <= it < overlaps.size
 type Gaps = List<u8> where it.size <= 2
-type Decades = Int where 0 <= it <= 5
+type Decades = Int where 0 <= it <= 8
 
 test "95% limits are as wide as the fit's errors call for, with any input and options" (
   length: Length,
@@ -132,4 +132,11 @@ test "they are far from a tone, when segments overlap almost entirely" {
   set_time_limit(120s)
   options = Options { overlap: 0.99, taper: each(Taper.all) }
   check_widths(Case { rate: 110.0, length: 110, size: 1100, options }, 10.5, 1e5)
+}
+
+test "they are however faint the noise is, though long sums round" {
+  set_time_limit(120s)
+  case = Case { rate: 16.0, length: 16, size: each(160, 16_000) }
+  hertz = each(0.0, 4.0, 4.3)
+  for half_decades in 8..18 { check_widths(case, hertz, 10.0.pow(F64(half_decades) / 2.0)) }
 }
