@@ -18,7 +18,8 @@ import ./complex { Complex }
 import ./influence { Influences }
 import ./layout { Layout }
 import ./options { Options }
-import ./segments { Segment, has_no_gap, lists_all }
+import ./residual { Residuals }
+import ./segments { Segment, is_marked_right, lists_all }
 import ./taper { Taper }
 
 // If more segments than this overlap, neighbors are nearly the same. They're then added up in
@@ -39,20 +40,22 @@ data Group { start: Size, bins: List<Complex> }
 
 // Returns each bin's share. `powers` is the power that an Analyzer finds in each bin of the input,
 // added up over the used segments. A bin that has none gets a share of 0.
+//
+// It adds each used segment to `residuals` too, which saves analyzing the input a third time.
 pub fn shares(
   input: [F64],
+  output: [F64],
   powers: [F64],
   listed: [Segment],
   layout: Layout,
   options: Options,
+  edit residuals: Residuals,
 ) -> List<Share> {
-  require powers.size == layout.bin_count()
+  require powers.size == residuals.bin_count() == layout.bin_count()
   proved require lists_all(listed, layout.length, layout.step, input.size)
-  proved require every segment in listed {
-    if segment.status is :used { has_no_gap(input, segment.start, segment.end) }
-  }
+  proved require every segment in listed { is_marked_right(segment, input, output) }
 
-  claim result.size == powers.size
+  claim result.size == residuals.bin_count() == powers.size
 
   used_count = listed.count(segment => segment.is_used())
   overlapping = min(layout.length.ceil_div(layout.step), used_count)
@@ -94,6 +97,8 @@ pub fn shares(
       for edit edge in edges {
         edge.add(analyzer.bins[edge.bin].scaled(scales[edge.bin]), segment.start)
       }
+
+      residuals.add(output[segment.start..segment.end], edit analyzer)
     }
 
     add_products(edit totals, group.bins, group.bins, 1.0)
@@ -136,7 +141,10 @@ fn Group.add(edit self, bins: [Complex], start: Size, scales: [F64], turns: [Com
   var phase = 0
   for bin, edit sum in @bins {
     sum = sum.plus(bins[bin].times(turns[phase]).scaled(scales[bin]))
-    phase = (phase + stride) % turns.size
+
+    // This is much faster than `%`.
+    phase += stride
+    if phase >= turns.size { phase -= turns.size }
   }
 }
 

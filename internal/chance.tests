@@ -1,3 +1,4 @@
+import ./coherence { Sums }
 import ./plain
 import ./taper { Taper }
 import ./trend { Trend }
@@ -7,7 +8,9 @@ fn shares_of(input: [F64], length: Size, options: Options) -> List<F64> {
   x = plain_segments(input, length, options)
   energy = F64(length) * plain.energy(plain.weights(options.taper.name, length))
   powers = List.filled_by(length / 2 + 1, bin => plain.cross(x, x, bin).0 / energy)
-  shares(input, powers, segments.cut(chosen, input, input), chosen, options)
+  sums = powers.map(power => Sums { first: power, second: power, cross: complex.zero })
+  var unused = Residuals(sums, List<F64?>.filled(sums.size, none), x.size)
+  shares(input, input, powers, segments.cut(chosen, input, input), chosen, options, edit unused)
     .map(share => share.mean)
 }
 

@@ -9,6 +9,7 @@ import ./confidence
 import ./layout { Layout }
 import ./options { Options }
 import ./problem { Problem }
+import ./residual { Residuals }
 import ./scatter { Model }
 import ./segments { Segment }
 import ./uncertainty { Bounds, Fit, Uncertainty }
@@ -94,8 +95,11 @@ pub fn estimate(
   imaginary = densities(mean_powers(sums.map(sum => sum.cross.im), used_count, layout), layout)
   splits = split(second_powers, coherence.values)
 
-  shares = chance.shares(first, sums.map(sum => sum.first), coherence.segments, layout, options)
-  fits = fit_each(sums, coherence.values, shares)
+  var residuals = Residuals(sums, coherence.values, used_count)
+  (partners, powers) = (second[delay..], sums.map(sum => sum.first))
+  shares =
+    chance.shares(first, partners, powers, coherence.segments, layout, options, edit residuals)
+  fits = fit_each(sums, coherence.values, residuals.unexplained(), shares)
   Response {
     layout,
     options,
@@ -135,8 +139,13 @@ fn densities(powers: [F64], layout: Layout) -> List<F64> {
 }
 
 // This goes by the sums and not the densities, which a high rate can round toward 0.
-fn fit_each(sums: [Sums], coherence: [F64?], chance_shares: [Share]) -> List<Fit?> {
-  require sums.size == coherence.size == chance_shares.size
+fn fit_each(
+  sums: [Sums],
+  coherence: [F64?],
+  unexplained: [F64],
+  chance_shares: [Share],
+) -> List<Fit?> {
+  require sums.size == coherence.size == unexplained.size == chance_shares.size
 
   claim if succeeds { result.size == sums.size } else { fails :overflow }
   claim if succeeds {
@@ -150,6 +159,7 @@ fn fit_each(sums: [Sums], coherence: [F64?], chance_shares: [Share]) -> List<Fit
       gain: finite(sum.cross.magnitude() / sum.first),
       phase: angle(sum.cross),
       coherence: value,
+      unexplained: unexplained[bin],
       amplitude_ratio: sum.second.sqrt() / sum.first.sqrt(),
       chance_share: chance_shares[bin],
     }

@@ -19,6 +19,7 @@ pub data Fit {
   gain: F64,
   phase: F64,
   coherence: F64,
+  unexplained: F64,      // 1 minus the coherence, but accurate even when it's tiny.
   amplitude_ratio: F64,  // The output's amplitude over the input's, noise and all.
   chance_share: Share,   // The share of the output's noise that passes for a response, on average.
 }
@@ -66,7 +67,7 @@ pub fn Fit.uncertainty(self, bounds: Bounds) -> Uncertainty {
 // The standard error of the fit's part at one angle, as a fraction of `amplitude_ratio`.
 fn Fit.standard_error(self, angle: F64, bounds: Bounds) -> F64 {
   // Both shares are rounded, so neither can show that the noise is exactly 0.
-  unexplained = max(1.0 - @coherence, F64.epsilon())
+  unexplained = max(@unexplained, F64.epsilon())
   left_over = max(1.0 - @chance_share.mean, F64.epsilon())
   chance = max(@chance_share.toward(angle), bounds.least_share)
   (unexplained / 2.0 * chance / left_over).sqrt()
