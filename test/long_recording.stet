@@ -1,5 +1,5 @@
 // Runs a minute of audio through the package, with short, long and prime-length segments, and
-// with a delay.
+// with a delay. Ten minutes go through it in millions of segments.
 
 import math { tau }
 import random
@@ -38,6 +38,16 @@ fn verify_distant_microphone(speaker: [F64]) {
   verify(statuses == [:skipped(sample_count - 1400)], "skipped with a delay", 4800)
 }
 
+// Millions of equal segments round every sum the same way, which moves an exact copy's gain.
+fn verify_exact_copy() {
+  first = List.filled_by(10 * sample_count, at => (tau * F64(at % 4) / 4.0 + 0.3).sin())
+  second = first.map(sample => 0.7 * sample)
+  for overlap in [0.0, 0.5] {
+    limits = welch.response(first, second, 8.0, 1.0, welch.Options { overlap }).uncertainty()[2]
+    verify(limits is some(found) and found.low_gain <= 0.7 <= found.high_gain, "copy's limits", 8)
+  }
+}
+
 fn is_about(value: F64?, expected: F64) -> Bool {
   value is some(found) and found.is_near(expected, 1e-12)
 }
@@ -47,6 +57,7 @@ fn main() {
   first[100] = F64.nan()
   second = recording(2)
   verify_distant_microphone(second)
+  verify_exact_copy()
 
   // This is the first channel, upside down and twice as large, plus noise with a power of 1.
   var rng = random.new(3), output = List<F64>()
