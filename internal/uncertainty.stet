@@ -25,10 +25,10 @@ pub data Fit {
 }
 
 // What a level means for one recording. `limit` and `radius` are in standard errors.
-pub data Bounds { threshold: F64, limit: F64, radius: F64, least_share: F64 }
+pub data Bounds { threshold: F64, limit: F64, radius: F64, least_share: F64, least_error: F64 }
 
 // `freedom` is the degrees of freedom of a channel's density.
-pub fn Bounds.new(freedom: F64, level: F64) -> Bounds {
+pub fn Bounds.new(freedom: F64, used_count: Size, level: F64) -> Bounds {
   // The fit takes two. Even segments that are nearly the same leave two more, though with very
   // little of the noise in them, which `chance_share` allows for.
   left = max(freedom - 2.0, 2.0)
@@ -40,6 +40,8 @@ pub fn Bounds.new(freedom: F64, level: F64) -> Bounds {
     // outweighs it. A noisy input's share is 2 / freedom, and the share at a tone is over half of
     // that. So neither is affected by supposing at least a quarter.
     least_share: 0.5 / freedom,
+    // Each segment rounds the sums behind the fit, and a steady tone rounds them all the same way.
+    least_error: F64(used_count) * F64.epsilon() / 2.0,
   }
 }
 
@@ -70,7 +72,7 @@ fn Fit.standard_error(self, angle: F64, bounds: Bounds) -> F64 {
   unexplained = max(@unexplained, F64.epsilon())
   left_over = max(1.0 - @chance_share.mean, F64.epsilon())
   chance = max(@chance_share.toward(angle), bounds.least_share)
-  (unexplained / 2.0 * chance / left_over).sqrt()
+  max((unexplained / 2.0 * chance / left_over).sqrt(), bounds.least_error)
 }
 
 // The low gain as a fraction of the estimate, given the limit and the radius as fractions of it.
