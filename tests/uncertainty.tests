@@ -125,6 +125,27 @@ test "any floats give finite answers, or are refused for a reason" (pairs: List<
   check_limits(response, [0.95]) catch :overflow {}
 }
 
+// How often the limits and the margin hold at a 2 Hz tone that the output follows closely.
+fn short_coverage(length: Size, size: Size, options: Options) -> [F64; 2] {
+  first = plain.tone(size, 1.0, 2.0, F64(length))
+  var gains = 0, phases = 0
+  for seed in 0..600 {
+    second = plain.mix(first.map(sample => 1e6 * sample), plain.noise(size, u64(seed)))
+    response = welch.response(first, second, F64(length), 1.0, options)
+    found = response.uncertainty()[2] else panic("both channels have the tone")
+    gains += Int(found.low_gain <= 1e6 <= found.high_gain)
+    phases += Int(response.phase[2] is some(phase) and phase.abs() <= found.phase_margin)
+  }
+
+  [F64(gains) / 600.0, F64(phases) / 600.0]
+}
+
+test "limits hold for two untapered segments that are one sample apart" {
+  set_time_limit(120s)
+  options = Options { overlap: 0.9, trend: :keep, taper: :rectangular }
+  expect short_coverage(8, 9, options).filter(fraction => not (fraction >= 0.92)) == []
+}
+
 // Recordings at a rate of 64, whose output is `-gain` times the input, plus noise of variance 1.
 // The input is such noise too, or else a tone at each of `hertz`. The output is `delay` samples
 // late, and the call is told so.
