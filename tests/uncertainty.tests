@@ -1,5 +1,5 @@
 import math { pi }
-import welch { Options, Response, Taper, Uncertainty }
+import welch { Options, Response, Taper, Trend, Uncertainty }
 import ../internal/plain
 import ./cases { Choices, tone, untouched }
 
@@ -144,6 +144,14 @@ test "limits hold for two untapered segments that are one sample apart" {
   set_time_limit(120s)
   options = Options { overlap: 0.9, trend: :keep, taper: :rectangular }
   expect short_coverage(8, 9, options).filter(fraction => not (fraction >= 0.92)) == []
+}
+
+// Exact standard errors can't show this, since it depends on how well the noise itself is known.
+test "they hold for the fewest segments, with any taper and however little is new in each" {
+  set_time_limit(120s)
+  (size, overlap) = each((9, 0.9), (10, 0.9), (10, 0.75), (12, 0.5))
+  options = Options { overlap, trend: each(Trend.line, Trend.keep), taper: each(Taper.all) }
+  expect short_coverage(8, size, options).filter(fraction => not (fraction >= 0.92)) == []
 }
 
 // Recordings at a rate of 64, whose output is `-gain` times the input, plus noise of variance 1.
