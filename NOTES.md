@@ -43,5 +43,6 @@
 - A band's split is refused as an overflow if its three parts together are too large for a float, though each would fit.
 - The low gain can be 0 and the margin π though coherence is above the chance threshold.
 - Away from a tone, the limits may be far wider than needed. They always suppose at least a quarter of the error's variance that a noisy input of the same power would give.
+- With a rectangular taper and just two segments that are one sample apart, the limits are wide enough for a tone, and so wider than a noisy input needs.
 - The limits always suppose noise of at least 2e-16 of the output's power, and allow for the rounding of long sums, so even an exact copy's are up to some 1e-8 of the gain apart.
 - A high gain that's too large for a float refuses the whole uncertainty at that level, though its response was accepted.

@@ -237,7 +237,8 @@ pub fn Response.uncertainty(self, level: F64 = 0.95) -> List<Uncertainty?> fails
 
   confidence.check_level(level)
   used_count = @segments.count(segment => segment.is_used())
-  bounds = Bounds(Model(@layout, @options, @segments).middle_freedom(), used_count, level)
+  freedom = Model(@layout, @options, @segments).middle_freedom()
+  bounds = Bounds(freedom, used_count, @layout.step, @options.taper, level)
   @fits.map(fit => fit.map(known => known.uncertainty(bounds)))
 }
 

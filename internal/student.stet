@@ -4,14 +4,15 @@
 import math { pi }
 import ./bisection
 
-// How many points the integral in `tail` takes. That gives six digits at levels from 0.1 up.
+// How many points the integral in `tail` takes. That gives six digits at levels from 0.1 up, or
+// four with fewer than 2 degrees of freedom.
 const points = 256
 
 // The size that one part of the error stays within, with a probability of `level`.
 pub fn limit(freedom: F64, level: F64) -> F64 {
-  // With 2 degrees of freedom or more, no level below 1 needs more than 1e8. Searching the same
+  // With 1 degree of freedom or more, no level below 1 needs more than 1e16. Searching the same
   // range for every level keeps the answers in order, however `tail` rounds.
-  bisection.first_where(1e9, t => tail(freedom, t) <= 1.0 - level)
+  bisection.first_where(1e17, t => tail(freedom, t) <= 1.0 - level)
 }
 
 // The radius that the whole complex error stays within, with a probability of `level`.

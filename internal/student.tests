@@ -19,15 +19,22 @@ test "the limit matches a reference" {
   expect limit(freedom, level).is_near(expected, 1e-6 * expected)
 }
 
+test "with one degree of freedom, it's a tangent" {
+  level = each(0.1, 0.95, 0.999999)
+  expected = (pi / 2.0 * level).tan()
+  expect limit(1.0, level).is_near(expected, 1e-4 * expected)
+}
+
 test "half of the radius's square is the tables' F, for 2 degrees of freedom on top" {
   (freedom, level, expected) = each((2.0, 0.95, 19.0), (10.0, 0.95, 4.103), (60.0, 0.99, 4.977))
   expect (radius(freedom, level).powi(2) / 2.0).is_near(expected, 1e-3)
 }
 
 test "both grow with the level, and the limit stays inside the radius" {
-  freedom = each(2.0, 2.001, 9.5, 1e12)
+  freedom = each(1.0, 2.0, 2.001, 9.5, 1e12)
   levels = [1e-300, 1e-15, 1e-3, 0.5, 0.95, 0.95.nextafter(1.0), 1.0.nextafter(0.0)]
   expect levels.map(level => limit(freedom, level)).is_sorted()
   expect levels.map(level => radius(freedom, level)).is_sorted()
-  expect levels.all(level => 0.0 < limit(freedom, level) < radius(freedom, level) < 1e9)
+  top = if freedom < 2.0 { 1e17 } else { 1e9 }
+  expect levels.all(level => 0.0 < limit(freedom, level) < radius(freedom, level) < top)
 }

@@ -10,6 +10,7 @@ import ./chance { Share }
 import ./confidence
 import ./problem { Problem }
 import ./student
+import ./taper { Taper }
 
 // The true phase may lie `phase_margin` radians to either side, going round the circle.
 pub data Uncertainty { low_gain: F64, high_gain: F64, phase_margin: F64 }
@@ -28,10 +29,12 @@ pub data Fit {
 pub data Bounds { threshold: F64, limit: F64, radius: F64, least_share: F64, least_error: F64 }
 
 // `freedom` is the degrees of freedom of a channel's density.
-pub fn Bounds.new(freedom: F64, used_count: Size, level: F64) -> Bounds {
+pub fn Bounds.new(freedom: F64, used_count: Size, step: Size, shape: Taper, level: F64) -> Bounds {
   // The fit takes two. Even segments that are nearly the same leave two more, though with very
-  // little of the noise in them, which `chance_share` allows for.
-  left = max(freedom - 2.0, 2.0)
+  // little of the noise in them, which `chance_share` allows for. But two untapered segments
+  // that are one sample apart differ by just one real number.
+  is_slimmest = shape is :rectangular and used_count == 2 and step == 1
+  left = max(freedom - 2.0, if is_slimmest { 1.0 } else { 2.0 })
   Bounds {
     threshold: confidence.chance_threshold(freedom, level),
     limit: student.limit(left, level),
