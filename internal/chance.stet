@@ -61,7 +61,7 @@ pub fn shares(
   overlapping = min(layout.length.ceil_div(layout.step), used_count)
   group_size = max(overlapping.ceil_div(most_overlapping), 1)
   weights = taper.weights(options.taper, layout.length)
-  turns = List.filled_by(layout.length, at => complex.clockwise(at, layout.length))
+  turns = complex.circle(layout.length)
 
   // Dividing by the power first keeps the products from overflowing.
   scales = powers.map(power => if power > 0.0 { 1.0 / power.sqrt() } else { 0.0 })
@@ -69,7 +69,7 @@ pub fn shares(
   var edges = List<Influences>()
   for bin in 0..powers.size {
     if is_edge(bin, powers.size, options.taper) {
-      edges.push(Influences(bin, weights, options.trend))
+      edges.push(Influences(bin, weights, turns, options.trend))
     }
   }
 

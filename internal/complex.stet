@@ -12,6 +12,13 @@ pub fn clockwise(part: Int, whole: Int) -> Complex {
   Complex { re: angle.cos(), im: -angle.sin() }
 }
 
+// Every such point for one `whole`, in order.
+pub fn circle(whole: Size) -> List<Complex> {
+  claim result.size == whole
+
+  List.filled_by(whole, part => clockwise(part, whole))
+}
+
 pub inline fn Complex.plus(self, other: Complex) -> Complex {
   Complex { re: @re + other.re, im: @im + other.im }
 }

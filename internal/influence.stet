@@ -23,10 +23,10 @@ pub type Influences {
 }
   claim @latest.size == @probe.size
 
-pub fn Influences.new(bin: Size, weights: [F64], removed: Trend) -> Influences {
-  require weights.size >= 2
+pub fn Influences.new(bin: Size, weights: [F64], turns: [Complex], removed: Trend) -> Influences {
+  require turns.size == weights.size >= 2
 
-  [real, imaginary] = scatter.probes_for(bin, weights, removed)
+  [real, imaginary] = scatter.probes_for(bin, weights, turns, removed)
   probe = List.filled_by(weights.size, at => Complex { re: real[at], im: imaginary[at] })
   Influences { bin, probe, latest: List.filled(probe.size, complex.zero) }
 }

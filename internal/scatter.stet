@@ -6,7 +6,7 @@
 // segments overlap. That accounts for the taper, the trend, the overlap and the gaps all at once.
 
 import math
-import ./complex
+import ./complex { Complex }
 import ./layout { Layout }
 import ./options { Options }
 import ./problem { Problem }
@@ -57,7 +57,7 @@ fn count_pairs(segments: [Segment], steps: Size) -> Int {
 
 // Returns none if removing the trend leaves nothing in this bin.
 pub fn Model.scatter(self, bin: Size) -> Scatter? {
-  probes = probes_for(bin, @weights, @trend)
+  probes = probes_for(bin, @weights, complex.circle(@layout.length), @trend)
   energy = math.dot(probes[0], probes[0]) + math.dot(probes[1], probes[1])
   retained = energy / math.dot(@weights, @weights)
   if retained < least_retained { return none }
@@ -85,13 +85,15 @@ pub fn Model.middle_freedom(self) -> F64 {
   middle.freedom
 }
 
+// A bin's real and imaginary probes. `turns` is the `complex.circle` of a segment's length.
+//
 // Removing a trend is a symmetric projection, so it can be done to the probe and not the segment.
-pub fn probes_for(bin: Size, weights: [F64], removed: Trend) -> [List<F64>; 2] {
-  require weights.size >= 2
+pub fn probes_for(bin: Size, weights: [F64], turns: [Complex], removed: Trend) -> [List<F64>; 2] {
+  require turns.size == weights.size >= 2
 
   var real = List<F64>(), imaginary = List<F64>(), phase = 0
   for weight in weights {
-    point = complex.clockwise(phase, weights.size).scaled(weight)
+    point = turns[phase].scaled(weight)
     real.push(point.re)
     imaginary.push(point.im)
     phase = (phase + bin) % weights.size
