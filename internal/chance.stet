@@ -19,7 +19,7 @@ import ./influence { Influences }
 import ./layout { Layout }
 import ./options { Options }
 import ./residual { Residuals }
-import ./segments { Segment, is_marked_right, lists_all }
+import ./segments { Segment, has_no_gap, lists_all }
 import ./taper { Taper }
 
 // If more segments than this overlap, neighbors are nearly the same. They're then added up in
@@ -53,7 +53,12 @@ pub fn shares(
 ) -> List<Share> {
   require powers.size == residuals.bin_count() == layout.bin_count()
   proved require lists_all(listed, layout.length, layout.step, input.size)
-  proved require every segment in listed { is_marked_right(segment, input, output) }
+  proved require every segment in listed {
+    if segment.status is :used {
+      has_no_gap(input, segment.start, segment.end)
+        and has_no_gap(output, segment.start, segment.end)
+    }
+  }
 
   claim result.size == residuals.bin_count() == powers.size
 
@@ -68,6 +73,8 @@ pub fn shares(
 
   var edges = List<Influences>()
   for bin in 0..powers.size {
+    invariant every edge in edges { edge.bin < powers.size }
+
     if is_edge(bin, powers.size, options.taper) {
       edges.push(Influences(bin, weights, turns, options.trend))
     }
@@ -79,25 +86,27 @@ pub fn shares(
     // An importer's `claim never panics` needs these sizes spelled out.
     invariant analyzer.length() == layout.length and totals.size == powers.size
 
-    // It needs each earlier group's too.
+    // It needs these too.
     invariant every earlier in recent { earlier.bins.size == powers.size }
+    invariant every edge in edges { edge.bin < powers.size }
+    invariant residuals.bin_count() == powers.size
 
     first = neighbors.first_where(segment => segment.is_used()) else continue
     var group = Group { start: first.start, bins: List.filled(powers.size, complex.zero) }
     for segment in neighbors {
       // This is for an importer's `claim never panics`.
       invariant analyzer.length() == layout.length and group.bins.size == powers.size
+      invariant every edge in edges { edge.bin < powers.size }
+      invariant residuals.bin_count() == powers.size
 
       if not segment.is_used() { continue }
 
       // So is this.
       prove segment.end - segment.start == layout.length
+      prove has_no_gap(output, segment.start, segment.end)
       analyzer.analyze(input[segment.start..segment.end])
       group.add(analyzer.bins, segment.start, scales, turns)
-      for edit edge in edges {
-        edge.add(analyzer.bins[edge.bin].scaled(scales[edge.bin]), segment.start)
-      }
-
+      add_to_each(edit edges, analyzer.bins, segment.start, scales)
       residuals.add(output[segment.start..segment.end], edit analyzer)
     }
 
@@ -129,6 +138,15 @@ pub fn shares(
 fn is_edge(bin: Size, bin_count: Size, shape: Taper) -> Bool {
   from_end = min(bin, bin_count - 1 - bin)
   from_end >= 2 and if shape is :rectangular { from_end < 12 } else { bin == 2 }
+}
+
+fn add_to_each(edit edges: [Influences], bins: [Complex], start: Size, scales: [F64]) {
+  require bins.size == scales.size
+  proved require every edge in edges { edge.bin < bins.size }
+
+  claim every edge in edges { edge.bin < bins.size }
+
+  for edit edge in edges { edge.add(bins[edge.bin].scaled(scales[edge.bin]), start) }
 }
 
 fn Group.distance(self, other: Group) -> Size { (@start - other.start).abs() }

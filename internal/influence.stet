@@ -26,6 +26,8 @@ pub type Influences {
 pub fn Influences.new(bin: Size, weights: [F64], turns: [Complex], removed: Trend) -> Influences {
   require turns.size == weights.size >= 2
 
+  claim result.bin == bin
+
   [real, imaginary] = scatter.probes_for(bin, weights, turns, removed)
   probe = List.filled_by(weights.size, at => Complex { re: real[at], im: imaginary[at] })
   Influences { bin, probe, latest: List.filled(probe.size, complex.zero) }
@@ -33,6 +35,8 @@ pub fn Influences.new(bin: Size, weights: [F64], turns: [Complex], removed: Tren
 
 // Adds the next segment, which begins at `start`, and has `value` in the input's bin.
 pub fn Influences.add(edit self, value: Complex, start: Size) {
+  claim @bin == old @bin
+
   passed = (start - @start).clamp(0, @latest.size)
   @earlier = @earlier.including(@latest[..passed])
   @latest.remove_range(0, passed)

@@ -91,6 +91,8 @@ pub fn Model.middle_freedom(self) -> F64 {
 pub fn probes_for(bin: Size, weights: [F64], turns: [Complex], removed: Trend) -> [List<F64>; 2] {
   require turns.size == weights.size >= 2
 
+  claim result[0].size == result[1].size == weights.size
+
   var real = List<F64>(), imaginary = List<F64>(), phase = 0
   for weight in weights {
     point = turns[phase].scaled(weight)
