@@ -1,8 +1,7 @@
 // Finds the share of an output's power that its input doesn't explain.
 //
-// That's 1 minus the coherence. But each segment rounds the sums behind a coherence value, which
-// can hide most of a very faint noise. There it's measured from what the fit leaves of each
-// segment.
+// That's 1 minus the coherence. But the rounding of a coherence value's sums can hide most of a
+// very faint noise. There it's measured from what the fit leaves of each segment.
 
 import ./analyzer { Analyzer }
 import ./coherence { Sums }

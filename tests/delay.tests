@@ -165,6 +165,7 @@ test "giving the delay restores the gain that it cost" {
   expect response.gain.all(gain => is_about(gain, 0.5))
   expect response.phase.all(phase => is_about(phase, 0.0))
   expect response.coherence.all(value => is_about(value, 1.0))
+  expect response.uncertainty().all(found => found is some(limits) and limits.phase_margin < 1e-7)
 }
 
 fn check_late_copy(case: Case, delay: Size, filler: F64) {
