@@ -13,7 +13,7 @@
 10. A frequency response has the segments, frequencies, layout, coherence values and chance threshold that coherence has. It refuses whatever coherence refuses, for the same reason.
 11. I get a gain and a phase exactly where I get a coherence value.
 12. A band's explained, unexplained and undecided parts are never negative, and add up to the second channel's power in that band over the used segments, within rounding. Each part adds up over neighboring bands.
-13. At 95%, the gain's limits and the phase's margin each hold the true value about 95% of the time, even when segments overlap or are skipped. That supposes steady Gaussian noise that's added to the output, and holds only where the noise and the response change little over a few frequency steps. They may be cautious where coherence is low or segments are few, and rough at the two frequencies at each end.
+13. At 95%, the gain's limits and the phase's margin each hold the true value about 95% of the time, for every taper, trend and overlap, even when segments are skipped, and whether the input is noise or a tone. That supposes steady Gaussian noise that's added to the output, and holds only where the noise and the response change little over a few frequency steps. They may be cautious where coherence is low, where segments are few and away from a tone, and rough at the two frequencies at each end.
 14. The gain's limits include the estimate and are never negative, and the margin is from 0 to π. A higher level never narrows either. Where coherence isn't above the chance threshold for that level, the low gain is 0 and the margin is π.
 15. With a delay of d, every answer of coherence and of a response comes from pairing the first channel's sample i with the second's sample i + d. Every position that's reported counts along the first channel.
 16. A delay changes neither the layout, the frequencies nor any segment's start or end. A delay of 0 is the same as none, and as fast.
@@ -42,7 +42,7 @@
 - A cross density of exactly 0 has gain 0 and phase 0, where there's a coherence value. One that only a huge rate has rounded to 0 keeps its true gain and phase.
 - A band's split is refused as an overflow if its three parts together are too large for a float, though each would fit.
 - The low gain can be 0 and the margin π though coherence is above the chance threshold.
-- Away from a tone, the limits may be far wider than needed. They always suppose at least a quarter of the error's variance that a noisy input of the same power would give.
+- The limits always suppose at least half the error that a noisy input of the same power would give. That's what widens them away from a tone.
 - With a rectangular taper and just two segments that are one sample apart, the limits are wide enough for a tone, and so wider than a noisy input needs.
 - The limits always suppose noise of at least 2e-16 of the output's power, and allow for the rounding of long sums, so even an exact copy's are up to some 1e-8 of the gain apart.
 - A high gain that's too large for a float refuses the whole uncertainty at that level, though its response was accepted.
