@@ -1,5 +1,5 @@
-// Counts how often 95% limits hold at each frequency when the input is a tone. It takes too many
-// recordings for a test that isn't optimized.
+// Counts how often 95% limits hold at each frequency when the input is a tone. It's too slow for
+// the gate, so build it with `stet build slow/tone_limits.stet`, and run that.
 
 import math { tau }
 import random
