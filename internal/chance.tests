@@ -1,5 +1,6 @@
-import ./coherence { Sums }
+import ./analyzer { Analyzer }
 import ./plain
+import ./segments
 import ./taper { Taper }
 import ./trend { Trend }
 
@@ -8,10 +9,13 @@ fn shares_of(input: [F64], length: Size, options: Options) -> List<F64> {
   x = plain_segments(input, length, options)
   energy = F64(length) * plain.energy(plain.weights(options.taper.name, length))
   powers = List.filled_by(length / 2 + 1, bin => plain.cross(x, x, bin).0 / energy)
-  sums = powers.map(power => Sums { first: power, second: power, cross: complex.zero })
-  var unused = Residuals(sums, List<F64?>.filled(sums.size, none), x.size)
-  shares(input, input, powers, segments.cut(chosen, input, input), chosen, options, edit unused)
-    .map(share => share.mean)
+  var chance = Chance(powers, x.size, chosen, options), analyzer = Analyzer(length, options)
+  for segment in segments.cut(chosen, input, input).filter(segment => segment.is_used()) {
+    analyzer.analyze(input[segment.start..segment.end])
+    chance.add(analyzer.bins, segment.start)
+  }
+
+  chance.shares().map(share => share.mean)
 }
 
 fn plain_segments(samples: [F64], length: Size, options: Options) -> List<List<F64>> {

@@ -14,6 +14,7 @@ pub data Moments { power: F64 = 0.0, square: Complex = complex.zero }
 
 pub type Influences {
   pub readonly bin: Size,
+  scale: F64,  // What the input's values are multiplied by.
   probe: List<Complex>,
 
   // Later segments can still add to the influences on the latest one, which begins at `start`.
@@ -23,14 +24,20 @@ pub type Influences {
 }
   claim @latest.size == @probe.size
 
-pub fn Influences.new(bin: Size, weights: [F64], turns: [Complex], removed: Trend) -> Influences {
+pub fn Influences.new(
+  bin: Size,
+  scale: F64,
+  weights: [F64],
+  turns: [Complex],
+  removed: Trend,
+) -> Influences {
   require turns.size == weights.size >= 2
 
   claim result.bin == bin
 
   [real, imaginary] = scatter.probes_for(bin, weights, turns, removed)
   probe = List.filled_by(weights.size, at => Complex { re: real[at], im: imaginary[at] })
-  Influences { bin, probe, latest: List.filled(probe.size, complex.zero) }
+  Influences { bin, scale, probe, latest: List.filled(probe.size, complex.zero) }
 }
 
 // Adds the next segment, which begins at `start`, and has `value` in the input's bin.
@@ -43,9 +50,8 @@ pub fn Influences.add(edit self, value: Complex, start: Size) {
   @latest.grow_by(passed, complex.zero)
   @start = start
 
-  for at, edit influence in @latest {
-    influence = influence.plus(value.conjugate().times(@probe[at]))
-  }
+  factor = value.scaled(@scale).conjugate()
+  for at, edit influence in @latest { influence = influence.plus(factor.times(@probe[at])) }
 }
 
 // The moments of all the influences, as fractions of the probe's power.

@@ -2,14 +2,13 @@
 
 import math { pi }
 import ./bands
-import ./chance { Share }
 import ./coherence as coherences { Coherence, Sums }
 import ./complex { Complex }
 import ./confidence
 import ./layout { Layout }
+import ./noise { Noise }
 import ./options { Options }
 import ./problem { Problem }
-import ./residual { Residuals }
 import ./scatter { Model }
 import ./segments { Segment }
 import ./uncertainty { Bounds, Fit, Uncertainty }
@@ -95,11 +94,8 @@ pub fn estimate(
   imaginary = densities(mean_powers(sums.map(sum => sum.cross.im), used_count, layout), layout)
   splits = split(second_powers, coherence.values)
 
-  var residuals = Residuals(sums, coherence.values, used_count)
-  (partners, powers) = (second[delay..], sums.map(sum => sum.first))
-  shares =
-    chance.shares(first, partners, powers, coherence.segments, layout, options, edit residuals)
-  fits = fit_each(sums, coherence.values, residuals.unexplained(), shares)
+  noise = Noise.measure(first, second[delay..], coherence, sums)
+  fits = fit_each(sums, coherence.values, noise)
   Response {
     layout,
     options,
@@ -139,13 +135,9 @@ fn densities(powers: [F64], layout: Layout) -> List<F64> {
 }
 
 // This goes by the sums and not the densities, which a high rate can round toward 0.
-fn fit_each(
-  sums: [Sums],
-  coherence: [F64?],
-  unexplained: [F64],
-  chance_shares: [Share],
-) -> List<Fit?> {
-  require sums.size == coherence.size == unexplained.size == chance_shares.size
+fn fit_each(sums: [Sums], coherence: [F64?], noise: Noise) -> List<Fit?> {
+  require sums.size == coherence.size
+  require sums.size == noise.unexplained_fractions.size == noise.chance_shares.size
 
   claim if succeeds { result.size == sums.size } else { fails :overflow }
   claim if succeeds {
@@ -159,9 +151,9 @@ fn fit_each(
       gain: finite(sum.cross.magnitude() / sum.first),
       phase: angle(sum.cross),
       coherence: value,
-      unexplained: unexplained[bin],
+      unexplained: noise.unexplained_fractions[bin],
       amplitude_ratio: sum.second.sqrt() / sum.first.sqrt(),
-      chance_share: chance_shares[bin],
+      chance_share: noise.chance_shares[bin],
     }
   })
 }
