@@ -10,7 +10,6 @@ import ./confidence
 import ./layout { Layout, choose }
 import ./options { Options }
 import ./problem { Problem }
-import ./scatter { Model }
 import ./segments { Segment, is_marked_right, lists_all }
 
 // A segment dominates a channel at a frequency if it holds more than this share of the power there.
@@ -329,7 +328,5 @@ fn ratio(cross: F64, first: Tally, second: Tally, loudest: Powers) -> F64? {
 // the two frequencies at each end of the spectrum, where chance reaches higher, or to a peak in
 // the noise that's narrower than a few frequency steps.
 pub fn Coherence.chance_threshold(self, level: F64 = 0.95) -> F64 fails Problem {
-  confidence.check_level(level)
-
-  confidence.chance_threshold(Model(@layout, @options, @segments).middle_freedom(), level)
+  confidence.chance_threshold(@layout, @options, @segments, level)
 }

@@ -1,8 +1,11 @@
 // Confidence bands around an averaged spectrum, and the coherence that chance can reach.
 
 import ./chi_squared
+import ./layout { Layout }
+import ./options { Options }
 import ./problem { Problem }
 import ./scatter { Model, Scatter }
+import ./segments { Segment }
 
 pub data Interval { low: F64, high: F64 }
 
@@ -19,11 +22,10 @@ pub fn check_level(level: F64) {
 pub fn band(density: [F64], model: Model, level: F64) -> List<Interval> {
   check_level(level)
 
-  // Removing a trend is only known to empty the bin at 0.
-  middle = model.scatter(density.size / 2) else fail Problem.numerical_failure
-  (edge, shared) = (edge_bins(middle.freedom), multipliers(middle, level))
+  middle = model.middle()
+  (per_end, shared) = (separate_bins_per_end(middle.freedom), multipliers(middle, level))
   List.filled_by(density.size, bin => {
-    (low, high) = if edge <= bin < density.size - edge {
+    (low, high) = if per_end <= bin < density.size - per_end {
       shared
     } else {
       own = model.scatter(bin) else return Interval { low: 0.0, high: F64.infinity() }
@@ -39,7 +41,9 @@ pub fn band(density: [F64], model: Model, level: F64) -> List<Interval> {
 //
 // The worst case is a rectangular taper, where removing a line takes about 0.3 / k² of the power in
 // bin k. From this bin on, that's about a twentieth of the standard error, √(2 / freedom).
-fn edge_bins(freedom: F64) -> Int { max((2.0 * freedom.sqrt().sqrt()).to_int_clamped(), 12) }
+fn separate_bins_per_end(freedom: F64) -> Int {
+  max((2.0 * freedom.sqrt().sqrt()).to_int_clamped(), 12)
+}
 
 fn finite_interval(low: F64, high: F64) -> Interval {
   if not (low.is_finite() and high.is_finite()) { fail Problem.overflow }
@@ -56,7 +60,15 @@ fn multipliers(scatter: Scatter, level: F64) -> (F64, F64) {
 }
 
 // The coherence that unrelated noise stays below with a probability of `level`.
-pub fn chance_threshold(freedom: F64, level: F64) -> F64 {
+pub fn chance_threshold(layout: Layout, options: Options, segments: [Segment], level: F64) -> F64 {
+  proved require segments.any(segment => segment.is_used())
+
+  check_level(level)
+  threshold_for(Model(layout, options, segments).middle().freedom, level)
+}
+
+// The chance threshold where a channel's density has this many degrees of freedom.
+pub fn threshold_for(freedom: F64, level: F64) -> F64 {
   // With n independent segments, chance exceeds c with a probability of (1 - c)^(n - 1).
   independent = freedom / 2.0
   if independent <= 1.0 { return 1.0 }

@@ -198,8 +198,7 @@ fn finite(value: F64) -> F64 {
 
 // The same as `Coherence.chance_threshold`.
 pub fn Response.chance_threshold(self, level: F64 = 0.95) -> F64 fails Problem {
-  confidence.check_level(level)
-  confidence.chance_threshold(Model(@layout, @options, @segments).middle_freedom(), level)
+  confidence.chance_threshold(@layout, @options, @segments, level)
 }
 
 // For each frequency that has a gain, limits that hold the true gain with a probability of about
@@ -229,7 +228,7 @@ pub fn Response.uncertainty(self, level: F64 = 0.95) -> List<Uncertainty?> fails
 
   confidence.check_level(level)
   used_count = @segments.count(segment => segment.is_used())
-  freedom = Model(@layout, @options, @segments).middle_freedom()
+  freedom = Model(@layout, @options, @segments).middle().freedom
   bounds = Bounds(freedom, used_count, @layout.step, @options.taper, level)
   @fits.map(fit => fit.map(known => known.uncertainty(bounds)))
 }

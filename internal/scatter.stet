@@ -78,11 +78,10 @@ pub fn Model.scatter(self, bin: Size) -> Scatter? {
   Scatter { freedom: mean * mean / half_variance, retained }
 }
 
-// The degrees of freedom of a bin that's far from both ends of the spectrum.
-pub fn Model.middle_freedom(self) -> F64 {
+// The scatter of a bin that's far from both ends of the spectrum.
+pub fn Model.middle(self) -> Scatter {
   // Removing a trend is only known to empty the bin at 0.
-  middle = @scatter(@layout.bin_count() / 2) else fail Problem.numerical_failure
-  middle.freedom
+  @scatter(@layout.bin_count() / 2) else fail Problem.numerical_failure
 }
 
 // A bin's real and imaginary probes. `turns` is the `complex.circle` of a segment's length.

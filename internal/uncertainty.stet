@@ -36,7 +36,7 @@ pub fn Bounds.new(freedom: F64, used_count: Size, step: Size, shape: Taper, leve
   is_slimmest = shape is :rectangular and used_count == 2 and step == 1
   left = max(freedom - 2.0, if is_slimmest { 1.0 } else { 2.0 })
   Bounds {
-    threshold: confidence.chance_threshold(freedom, level),
+    threshold: confidence.threshold_for(freedom, level),
     limit: student.limit(left, level),
     radius: student.radius(left, level),
     // Away from a tone, the terms of a chance share can all but cancel, and what it leaves out then
