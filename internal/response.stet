@@ -151,7 +151,7 @@ fn fit_each(sums: [Sums], coherence: [F64?], noise: Noise) -> List<Fit?> {
       gain: finite(sum.cross.magnitude() / sum.first),
       phase: angle(sum.cross),
       coherence: value,
-      unexplained: noise.unexplained_fractions[bin],
+      unexplained_fraction: noise.unexplained_fractions[bin],
       amplitude_ratio: sum.second.sqrt() / sum.first.sqrt(),
       chance_share: noise.chance_shares[bin],
     }
@@ -227,9 +227,7 @@ pub fn Response.uncertainty(self, level: F64 = 0.95) -> List<Uncertainty?> fails
   }
 
   confidence.check_level(level)
-  used_count = @segments.count(segment => segment.is_used())
-  freedom = Model(@layout, @options, @segments).middle().freedom
-  bounds = Bounds(freedom, used_count, @layout.step, @options.taper, level)
+  bounds = Bounds(Model(@layout, @options, @segments), level)
   @fits.map(fit => fit.map(known => known.uncertainty(bounds)))
 }
 

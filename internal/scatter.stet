@@ -27,7 +27,7 @@ const least_retained = 1e-20
 
 pub type Model {
   layout: Layout,
-  trend: Trend,
+  options: Options,
   weights: List<F64>,
   pair_counts: List<Int>,  // How many pairs of used segments start 0, 1, 2 or more steps apart.
 }
@@ -40,7 +40,7 @@ pub fn Model.new(layout: Layout, options: Options, segments: [Segment]) -> Model
   overlapping = min(layout.length.ceil_div(layout.step), segments.size)
   Model {
     layout,
-    trend: options.trend,
+    options,
     weights: taper.weights(options.taper, layout.length),
     pair_counts: List.filled_by(overlapping, steps => count_pairs(segments, steps)),
   }
@@ -55,9 +55,18 @@ fn count_pairs(segments: [Segment], steps: Size) -> Int {
   count
 }
 
+pub fn Model.used_count(self) -> Int { @pair_counts[0] }
+
+// Says whether one real number is all that tells the used segments apart. That's so for two
+// untapered segments with a step of one sample: it's the sample that joins less the one that
+// leaves.
+pub fn Model.differs_by_one_number(self) -> Bool {
+  @options.taper is :rectangular and @used_count() == 2 and @layout.step == 1
+}
+
 // Returns none if removing the trend leaves nothing in this bin.
 pub fn Model.scatter(self, bin: Size) -> Scatter? {
-  probes = probes_for(bin, @weights, complex.circle(@layout.length), @trend)
+  probes = probes_for(bin, @weights, complex.circle(@layout.length), @options.trend)
   energy = math.dot(probes[0], probes[0]) + math.dot(probes[1], probes[1])
   retained = energy / math.dot(@weights, @weights)
   if retained < least_retained { return none }
@@ -74,7 +83,7 @@ pub fn Model.scatter(self, bin: Size) -> Scatter? {
     }
   }
 
-  mean = F64(@pair_counts[0]) * energy
+  mean = F64(@used_count()) * energy
   Scatter { freedom: mean * mean / half_variance, retained }
 }
 

@@ -8,9 +8,10 @@
 import math { pi }
 import ./chance { Share }
 import ./confidence
+import ./floors { Floors }
 import ./problem { Problem }
+import ./scatter { Model }
 import ./student
-import ./taper { Taper }
 
 // The true phase may lie `phase_margin` radians to either side, going round the circle.
 pub data Uncertainty { low_gain: F64, high_gain: F64, phase_margin: F64 }
@@ -20,37 +21,31 @@ pub data Fit {
   gain: F64,
   phase: F64,
   coherence: F64,
-  unexplained: F64,      // 1 minus the coherence, but accurate even when it's tiny.
-  amplitude_ratio: F64,  // The output's amplitude over the input's, noise and all.
-  chance_share: Share,   // The share of the output's noise that passes for a response, on average.
+  unexplained_fraction: F64,  // 1 minus the coherence, but accurate even when it's tiny.
+  amplitude_ratio: F64,       // The output's amplitude over the input's, noise and all.
+  chance_share: Share,        // How much of the output's noise passes for a response, on average.
 }
 
 // What a level means for one recording. `limit` and `radius` are in standard errors.
-pub data Bounds { threshold: F64, limit: F64, radius: F64, least_share: F64, least_error: F64 }
+pub data Bounds { threshold: F64, limit: F64, radius: F64, floors: Floors }
 
-// `freedom` is the degrees of freedom of a channel's density.
-pub fn Bounds.new(freedom: F64, used_count: Size, step: Size, shape: Taper, level: F64) -> Bounds {
-  // The fit takes two. Even segments that are nearly the same leave two more, though with very
-  // little of the noise in them, which `chance_share` allows for. But two untapered segments
-  // that are one sample apart differ by just one real number.
-  is_slimmest = shape is :rectangular and used_count == 2 and step == 1
-  left = max(freedom - 2.0, if is_slimmest { 1.0 } else { 2.0 })
+pub fn Bounds.new(model: Model, level: F64) -> Bounds {
+  freedom = model.middle().freedom
+  floors = Floors(model, freedom)
+
+  // The fit takes two degrees of freedom.
+  noise_freedom = max(freedom - 2.0, floors.noise_freedom)
   Bounds {
     threshold: confidence.threshold_for(freedom, level),
-    limit: student.limit(left, level),
-    radius: student.radius(left, level),
-    // Away from a tone, the terms of a chance share can all but cancel, and what it leaves out then
-    // outweighs it. A noisy input's share is 2 / freedom, and the share at a tone is over half of
-    // that. So neither is affected by supposing at least a quarter.
-    least_share: 0.5 / freedom,
-    // Each segment rounds the sums behind the fit, and a steady tone rounds them all the same way.
-    least_error: F64(used_count) * F64.epsilon() / 2.0,
+    limit: student.limit(noise_freedom, level),
+    radius: student.radius(noise_freedom, level),
+    floors,
   }
 }
 
 pub fn Fit.uncertainty(self, bounds: Bounds) -> Uncertainty {
-  along = @standard_error(@phase, bounds)
-  across = @standard_error(@phase + pi / 2.0, bounds)
+  along = @standard_error(@phase, bounds.floors)
+  across = @standard_error(@phase + pi / 2.0, bounds.floors)
   high_gain = @gain + @amplitude_ratio * (bounds.limit * along)
   if not high_gain.is_finite() { fail Problem.overflow }
 
@@ -70,12 +65,11 @@ pub fn Fit.uncertainty(self, bounds: Bounds) -> Uncertainty {
 }
 
 // The standard error of the fit's part at one angle, as a fraction of `amplitude_ratio`.
-fn Fit.standard_error(self, angle: F64, bounds: Bounds) -> F64 {
-  // Both shares are rounded, so neither can show that the noise is exactly 0.
-  unexplained = max(@unexplained, F64.epsilon())
-  left_over = max(1.0 - @chance_share.mean, F64.epsilon())
-  chance = max(@chance_share.toward(angle), bounds.least_share)
-  max((unexplained / 2.0 * chance / left_over).sqrt(), bounds.least_error)
+fn Fit.standard_error(self, angle: F64, floors: Floors) -> F64 {
+  unexplained = max(@unexplained_fraction, floors.unexplained_fraction)
+  remaining = max(1.0 - @chance_share.mean, floors.remaining_noise)
+  chance = max(@chance_share.toward(angle), floors.chance_share)
+  max((unexplained / 2.0 * chance / remaining).sqrt(), floors.standard_error)
 }
 
 // The low gain as a fraction of the estimate, given the limit and the radius as fractions of it.
