@@ -8,6 +8,7 @@ import ./confidence
 import ./layout { Layout }
 import ./noise { Noise }
 import ./options { Options }
+import ./powers { mean_powers, none_negative }
 import ./problem { Problem }
 import ./scatter { Model }
 import ./segments { Segment }
@@ -71,10 +72,6 @@ pub spec fn Response.agrees_with(self, coherence: Coherence) -> Bool {
     and identical(@coherence, coherence.values)
 }
 
-spec fn none_negative(powers: [F64]) -> Bool {
-  every power in powers { not (power < 0.0) }
-}
-
 pub fn estimate(
   first: [F64],
   second: [F64],
@@ -114,14 +111,6 @@ pub fn estimate(
     unexplained: splits.map(parts => parts.unexplained),
     undecided: splits.map(parts => parts.undecided),
   }
-}
-
-// Turns each bin's sum over the used segments into their mean, with that of its mirror image.
-fn mean_powers(sums: [F64], used_count: Size, layout: Layout) -> List<F64> {
-  claim result.size == sums.size
-  claim if none_negative(sums) and used_count > 0 { none_negative(result) }
-
-  List.filled_by(sums.size, bin => sums[bin] / F64(used_count) * layout.sides(bin))
 }
 
 fn densities(powers: [F64], layout: Layout) -> List<F64> {

@@ -7,6 +7,7 @@ import ./bands
 import ./confidence { Interval, is_usable }
 import ./layout { Layout, choose }
 import ./options { Options }
+import ./powers { mean_powers }
 import ./problem { Problem }
 import ./scatter { Model }
 import ./segments { Segment, is_marked_right, lists_all }
@@ -45,8 +46,7 @@ pub fn estimate(samples: [F64], rate: F64, resolution: F64, options: Options) ->
   if used_count == 0 { fail Problem.no_complete_segment }
 
   totals = add_up(samples, listed, layout, options)
-  powers =
-    List.filled_by(totals.sums.size, bin => totals.sums[bin] / F64(used_count) * layout.sides(bin))
+  powers = mean_powers(totals.sums, used_count, layout)
   density = powers.map(power => power / layout.resolution())
   total_power = total_of(powers)
   if not (total_power.is_finite() and density.all(value => value.is_finite())) {
