@@ -18,6 +18,7 @@ import ./internal/problem
 import ./internal/response as responses
 import ./internal/segments { has_no_gap, is_complete, is_marked_right, lists_all }
 import ./internal/spectrum as spectra
+import ./internal/split
 import ./internal/taper
 import ./internal/trend
 import ./internal/uncertainty
@@ -32,7 +33,7 @@ pub type Coherence = coherences.Coherence
 pub type Response = responses.Response
 pub type CrossDensity = responses.CrossDensity
 pub type Uncertainty = uncertainty.Uncertainty
-pub type PowerSplit = responses.PowerSplit
+pub type PowerSplit = split.PowerSplit
 pub type Layout = layout.Layout
 pub type Segment = segments.Segment
 pub type Status = segments.Status

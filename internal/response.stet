@@ -1,25 +1,21 @@
 // The frequency response from a first channel, the input, to a second, the output.
 
 import math { pi }
-import ./bands
 import ./coherence as coherences { Coherence, Sums }
 import ./complex { Complex }
 import ./confidence
 import ./layout { Layout }
 import ./noise { Noise }
 import ./options { Options }
-import ./powers { mean_powers, none_negative }
+import ./powers { mean_powers }
 import ./problem { Problem }
 import ./scatter { Model }
 import ./segments { Segment }
+import ./split { PowerSplit, SplitPowers }
 import ./uncertainty { Bounds, Fit, Uncertainty }
 
 // The mean of the first channel's conjugated spectrum times the second's, scaled as a density is.
 pub data CrossDensity { real: F64, imaginary: F64 }
-
-// The output's power in three parts. At a frequency with coherence c, the share c is explained by
-// the input, and the rest is unexplained. Where coherence is none, all of it is undecided.
-pub data PowerSplit { explained: F64, unexplained: F64, undecided: F64 }
 
 // The units here are for an input in volts, an output in amperes and a rate in hertz.
 pub type Response {
@@ -38,12 +34,8 @@ pub type Response {
   pub readonly gain: List<F64?>,   // In A/V.
   pub readonly phase: List<F64?>,  // In radians, above -π and up to π. A short delay is negative.
 
-  fits: List<Fit?>,  // What the uncertainty is worked out from.
-
-  // The three parts of the output's power in each bin.
-  explained: List<F64>,
-  unexplained: List<F64>,
-  undecided: List<F64>,
+  fits: List<Fit?>,           // What the uncertainty is worked out from.
+  split_powers: SplitPowers,  // What a band's split is added up from.
 }
   claim @segments.count(segment => segment.status is :used) >= 2
   claim @gain.size == @phase.size == @fits.size == @coherence.size == @layout.bin_count()
@@ -58,8 +50,7 @@ pub type Response {
   claim every value in @first_density { value.is_finite() }
   claim every value in @second_density { value.is_finite() }
   claim every value in @cross_density { value.real.is_finite() and value.imaginary.is_finite() }
-  claim @explained.size == @unexplained.size == @undecided.size == @layout.bin_count()
-  claim none_negative(@explained) and none_negative(@unexplained) and none_negative(@undecided)
+  claim @split_powers.bin_count() == @layout.bin_count()
 
 pub Response is Equal
 
@@ -89,7 +80,6 @@ pub fn estimate(
   second_powers = mean_powers(sums.map(sum => sum.second), used_count, layout)
   real = densities(mean_powers(sums.map(sum => sum.cross.re), used_count, layout), layout)
   imaginary = densities(mean_powers(sums.map(sum => sum.cross.im), used_count, layout), layout)
-  splits = split(second_powers, coherence.values)
 
   noise = Noise.measure(first, second[delay..], coherence, sums)
   fits = fit_each(sums, coherence.values, noise)
@@ -107,9 +97,7 @@ pub fn estimate(
     gain: fits.map(fit => fit?.gain),
     phase: fits.map(fit => fit?.phase),
     fits,
-    explained: splits.map(parts => parts.explained),
-    unexplained: splits.map(parts => parts.unexplained),
-    undecided: splits.map(parts => parts.undecided),
+    split_powers: SplitPowers(second_powers, coherence.values),
   }
 }
 
@@ -158,26 +146,6 @@ fn angle(cross: Complex) -> F64 {
   // Just below the negative axis, this rounds to -π.
   radians = cross.im.atan2(cross.re)
   if radians <= -pi { pi } else { radians }
-}
-
-fn split(powers: [F64], coherence: [F64?]) -> List<PowerSplit> {
-  require powers.size == coherence.size
-  proved require none_negative(powers)
-  proved require every value in coherence {
-    if value is some(share) { 0.0 <= share <= 1.0 }
-  }
-
-  claim result.size == powers.size
-  claim every parts in result {
-    not (parts.explained < 0.0 or parts.unexplained < 0.0 or parts.undecided < 0.0)
-  }
-
-  List.filled_by(powers.size, bin => {
-    power = powers[bin]
-    share = coherence[bin]
-      else return PowerSplit { explained: 0.0, unexplained: 0.0, undecided: power }
-    PowerSplit { explained: share * power, unexplained: (1.0 - share) * power, undecided: 0.0 }
-  })
 }
 
 fn finite(value: F64) -> F64 {
@@ -233,11 +201,5 @@ pub fn Response.band_split(self, low: F64, high: F64) -> PowerSplit fails Proble
     result.explained.is_finite() and result.unexplained.is_finite() and result.undecided.is_finite()
   }
 
-  explained = bands.power(@explained, @layout, low, high)
-  unexplained = bands.power(@unexplained, @layout, low, high)
-  undecided = bands.power(@undecided, @layout, low, high)
-
-  // The band's whole power has to fit, or the parts couldn't add up to it.
-  if not (explained + unexplained + undecided).is_finite() { fail Problem.overflow }
-  PowerSplit { explained, unexplained, undecided }
+  @split_powers.band(@layout, low, high)
 }
