@@ -3,10 +3,11 @@
 
 import ./analyzer { Analyzer }
 import ./chance { Chance, Share }
-import ./coherence { Coherence, Sums }
+import ./coherence { Coherence }
 import ./complex { Complex }
 import ./residual { Residuals }
 import ./segments { has_no_gap, lists_all }
+import ./totals { Sums }
 
 // Each list has an entry for every bin.
 pub data Noise {

@@ -3,8 +3,8 @@
 // That's 1 minus the coherence. But the rounding of a coherence value's sums can hide most of a
 // very faint noise. There it's measured from what the fit leaves of each segment.
 
-import ./coherence { Sums }
 import ./complex { Complex }
+import ./totals { Sums }
 
 // A bin that has to be measured.
 data Faint {

@@ -1,7 +1,7 @@
 // The frequency response from a first channel, the input, to a second, the output.
 
 import math { pi }
-import ./coherence as coherences { Coherence, Sums }
+import ./coherence as coherences { Coherence }
 import ./complex { Complex }
 import ./confidence
 import ./layout { Layout }
@@ -12,6 +12,7 @@ import ./problem { Problem }
 import ./scatter { Model }
 import ./segments { Segment }
 import ./split { PowerSplit, SplitPowers }
+import ./totals { Sums }
 import ./uncertainty { Bounds, Fit, Uncertainty }
 
 // The mean of the first channel's conjugated spectrum times the second's, scaled as a density is.
