@@ -43,7 +43,7 @@ fn plain_share(input: [F64], length: Size, options: Options, bin: Int) -> F64 {
 
 // Noise, with or without a strong tone near bin 3 of 15 or 16.
 fn input_of(size: Size, amplitude: F64, gaps: [Int]) -> List<F64> {
-  var samples = plain.mix(plain.noise(size, 1), plain.tone(size, amplitude, 3.0, 16.0))
+  var samples = plain.mix(plain.noise(size, 1), plain.sine(size, amplitude, 3.0, 16.0, phase: 0.3))
   for gap in gaps { samples[gap] = F64.nan() }
   samples
 }
@@ -55,7 +55,7 @@ test "n separate segments give a share of 1/n, whatever the input" {
 
 test "a steady tone picks up more of the noise that neighbors share" {
   // Ten Hann segments that overlap by half make nine pairs, with a correlation of 1/6 each.
-  share = shares_of(plain.tone(352, 1.0, 7.0, 64.0), 64, Options { trend: :keep })[7]
+  share = shares_of(plain.sine(352, 1.0, 7.0, 64.0, phase: 0.3), 64, Options { trend: :keep })[7]
   expect share.is_near((10.0 + 2.0 * 9.0 / 6.0) / 100.0, 1e-6)
 }
 

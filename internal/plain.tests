@@ -45,9 +45,9 @@ pub fn cross(first: [List<F64>], second: [List<F64>], bin: Int) -> (F64, F64) {
   (re, im)
 }
 
-// A sine that completes `cycles` periods in every `period` samples.
-pub fn tone(size: Size, amplitude: F64, cycles: F64, period: F64) -> List<F64> {
-  List.filled_by(size, at => amplitude * (tau * cycles * F64(at) / period + 0.3).sin())
+// A sine that completes `cycles` periods in every `period` samples, starting at `phase` radians.
+pub fn sine(size: Size, amplitude: F64, cycles: F64, period: F64, phase: F64 = 0.0) -> List<F64> {
+  List.filled_by(size, at => amplitude * (tau * cycles * F64(at) / period + phase).sin())
 }
 
 pub fn mix(a: [F64], b: [F64]) -> List<F64> { List.filled_by(a.size, at => a[at] + b[at]) }

@@ -29,7 +29,7 @@ fn slow_shapes(length: Size) -> List<List<F64>> {
     ramp.map(x => 0.7 - 0.1 * x),
     ramp.map(x => x * x),
     ramp.map(x => if x < 0.01 { -0.1 } else { 0.7 }),
-    plain.tone(length, 1.0, 1.0, F64(length)),
+    plain.sine(length, 1.0, 1.0, F64(length), phase: 0.3),
   ]
 }
 

@@ -3,7 +3,10 @@ import ../internal/plain
 import ./cases { Choices }
 
 test "each of two tones is found in its own band, though neither is on a bin" {
-  samples = plain.mix(plain.tone(8000, 2.0, 50.3, 1000.0), plain.tone(8000, 0.1, 120.5, 1000.0))
+  samples = plain.mix(
+    plain.sine(8000, 2.0, 50.3, 1000.0, phase: 0.3),
+    plain.sine(8000, 0.1, 120.5, 1000.0, phase: 0.3),
+  )
   spectrum = welch.spectrum(samples, 1000.0, 1.0)
   expect spectrum.band_power(40.0, 60.0).is_near(2.0, 1e-5)
   expect spectrum.band_power(110.0, 130.0).is_near(0.005, 1e-7)

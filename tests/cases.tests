@@ -1,6 +1,7 @@
 // Recordings with every kind of option, an offset, a drift and a few gaps, and tones that are
 // simple enough to work out by hand.
 
+import math { pi }
 import welch { Options, Taper, Trend }
 import ../internal/plain
 
@@ -105,10 +106,14 @@ pub const real_cases: List<Case> = [
   Case { rate: 2.4e9, length: 20_014, size: 31_000, options: Options { taper: :hamming } },
 ]
 
+// A 2 Hz cosine at a rate of 8, with one cycle at each amplitude.
+pub fn cycles(amplitudes: [F64]) -> List<F64> { amplitudes.flat_map(a => [a, 0.0, -a, 0.0]) }
+
 // A 2 Hz cosine at a rate of 8, with one second at each amplitude.
-pub fn tone(amplitudes: [F64]) -> List<F64> {
-  amplitudes.flat_map(a => [a, 0.0, -a, 0.0, a, 0.0, -a, 0.0])
-}
+pub fn two_hertz(amplitudes: [F64]) -> List<F64> { amplitudes.flat_map(a => cycles([a, a])) }
+
+// Two seconds of a 1 Hz cosine at a rate of 8.
+pub fn one_hertz() -> List<F64> { plain.sine(16, 1.0, 1.0, 8.0, phase: pi / 2.0) }
 
 // With these, each segment stands alone and is transformed just as it is.
 pub const untouched = Options { overlap: 0.0, trend: :keep, taper: :rectangular }

@@ -168,8 +168,8 @@ test "each channel needs power in two segments, whatever the other has" {
 
 test "the segments that have power are counted for each frequency" {
   // This has 1 Hz in all four segments, and 3 Hz in only the first.
-  burst = plain.tone(8, 1.0, 3.0, 8.0) + List.filled(24, 0.0)
-  cycle = plain.tone(8, 1.0, 1.0, 8.0)
+  burst = plain.sine(8, 1.0, 3.0, 8.0, phase: 0.3) + List.filled(24, 0.0)
+  cycle = plain.sine(8, 1.0, 1.0, 8.0, phase: 0.3)
   (tones, noise) = (plain.mix(cycle + cycle + cycle + cycle, burst), plain.noise(32, 1))
   (first, second) = each((tones, noise), (noise, tones))
   options = Options { overlap: 0.0, trend: :keep, taper: :rectangular }
@@ -200,7 +200,7 @@ test "a faint signal on a large offset isn't mistaken for rounding" {
 }
 
 test "nor is a tone that's only in the samples' last few bits" {
-  faint = plain.tone(32, 32.0 * F64.epsilon(), 2.0, 8.0).map(sample => 1.0 + sample)
+  faint = plain.sine(32, 32.0 * F64.epsilon(), 2.0, 8.0, phase: 0.3).map(sample => 1.0 + sample)
   expect welch.coherence(faint, faint, 8.0, 1.0).values[2] is not none
 }
 
@@ -236,7 +236,7 @@ expect welch.coherence(plain.noise(40, 1), plain.noise(41, 2), 8.0, 1.0) fails :
 )
 
 test "power that overflows in either channel is refused" {
-  (quiet, loud) = (plain.noise(40, 1), plain.tone(40, 1e160, 1.0, 8.0))
+  (quiet, loud) = (plain.noise(40, 1), plain.sine(40, 1e160, 1.0, 8.0, phase: 0.3))
   expect welch.coherence(quiet, loud, 8.0, 1.0) fails :overflow
   expect welch.coherence(loud, quiet, 8.0, 1.0) fails :overflow
 }

@@ -1,7 +1,7 @@
 import math { pi }
 import welch { Options, Problem, Response, Segment, Status }
 import ../internal/plain
-import ./cases { Case, Choices, is_about, real_cases, tone, untouched }
+import ./cases { Case, Choices, is_about, real_cases, two_hertz, untouched }
 
 // Each second is a segment. Coherence has to give the same segments and values.
 fn by_seconds(first: [F64], second: [F64], delay: Int) -> Response {
@@ -34,8 +34,8 @@ fn refusal(
 }
 
 // A tone of 19 samples, and the same tripled and 3 samples late.
-const source = tone([2.0, 2.0]) + List.filled(3, 0.0)
-const tripled = List.filled(3, 9.0) + tone([6.0, 6.0])
+const source = two_hertz([2.0, 2.0]) + List.filled(3, 0.0)
+const tripled = List.filled(3, 9.0) + two_hertz([6.0, 6.0])
 
 test "a tone that's tripled and 3 samples late" {
   response = by_seconds(source, tripled, 3)
@@ -57,8 +57,8 @@ test "the phase and the cross density show what's left once the delay is taken o
 }
 
 test "a late tone that only partly follows the input" {
-  first = tone([4.0, 1.0]) + List.filled(5, 0.0)
-  response = by_seconds(first, List.filled(5, 7.0) + tone([1.0, 1.0]), 5)
+  first = two_hertz([4.0, 1.0]) + List.filled(5, 0.0)
+  response = by_seconds(first, List.filled(5, 7.0) + two_hertz([1.0, 1.0]), 5)
   expect is_about(response.coherence[2], 25.0 / 34.0) and is_about(response.gain[2], 5.0 / 17.0)
 
   split = response.band_split(0.0, 4.0)
@@ -78,7 +78,7 @@ test "a gap's position counts along the first channel" {
 }
 
 test "a gap in the samples that the delay leaves out changes nothing" {
-  second = [F64.nan(), F64.infinity(), F64.nan()] + tone([6.0, 6.0])
+  second = [F64.nan(), F64.infinity(), F64.nan()] + two_hertz([6.0, 6.0])
   expect by_seconds(source, second, 3) == by_seconds(source, tripled, 3)
 }
 

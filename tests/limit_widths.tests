@@ -1,7 +1,7 @@
 // The fit is linear in the output's noise, so its standard errors can be worked out exactly, from
 // what each sample does to it. These tests hold a response's limits against those.
 
-import math { pi, tau }
+import math { pi }
 import welch { Options, Taper, Trend }
 import ../internal/plain
 import ./cases { Case }
@@ -67,7 +67,7 @@ fn check_widths(case: Case, hertz: F64, gain: F64) {
   var first = if hertz == 0.0 {
     plain.noise(case.size, case.seed +% 1)
   } else {
-    List.filled_by(case.size, at => (tau * hertz * F64(at) / case.rate + F64(case.seed % 7)).sin())
+    plain.sine(case.size, 1.0, hertz, case.rate, phase: F64(case.seed % 7))
   }
 
   for gap in case.gaps { first[gap] = F64.nan() }

@@ -21,7 +21,7 @@ fn ringing(seed: Int) -> List<F64> {
 
 // The response to a 30 Hz motor of a floor that rings, and has a gain of 0.2.
 fn floor_response(seed: Int, resolution: F64) -> welch.Response {
-  motor = List.filled_by(12_000, at => 2.0 * (tau * 30.0 * F64(at) / 200.0).sin())
+  motor = plain.sine(12_000, 2.0, 30.0, 200.0)
   floor = plain.mix(motor.map(sample => 0.2 * sample), ringing(seed))
   welch.response(motor, floor, 200.0, resolution)
 }

@@ -1,7 +1,7 @@
 import math { pi, tau }
 import welch { CrossDensity, Options, Response }
 import ../internal/plain
-import ./cases { Case, Choices, is_about, real_cases, tone, untouched }
+import ./cases { Case, Choices, is_about, one_hertz, real_cases, two_hertz, untouched }
 
 // Each second is a segment.
 fn by_seconds(first: [F64], second: [F64]) -> Response {
@@ -18,40 +18,40 @@ fn has_densities(response: Response, first: F64, second: F64, cross: (F64, F64))
 
 test "a tone that's tripled and a quarter of a turn late" {
   late = List.filled_by(16, at => [0.0, 6.0, 0.0, -6.0][at % 4])
-  response = by_seconds(tone([2.0, 2.0]), late)
+  response = by_seconds(two_hertz([2.0, 2.0]), late)
   expect has_densities(response, 2.0, 18.0, (0.0, -6.0))
   expect is_about(response.gain[2], 3.0) and is_about(response.phase[2], -pi / 2.0)
   expect response.gain.map(gain => gain is not none) == [false, false, true, false, false]
   expect response.phase.map(phase => phase is not none) == [false, false, true, false, false]
 
-  swapped = by_seconds(late, tone([2.0, 2.0]))
+  swapped = by_seconds(late, two_hertz([2.0, 2.0]))
   expect is_about(swapped.gain[2], 1.0 / 3.0) and is_about(swapped.phase[2], pi / 2.0)
 }
 
 test "an inverted tone has a phase of π, even if it's a hair below the axis" {
   hair = each(0.0, 1e-30, -1e-30)
   response =
-    by_seconds(tone([2.0, 2.0]), List.filled_by(16, at => [-2.0, hair, 2.0, -hair][at % 4]))
+    by_seconds(two_hertz([2.0, 2.0]), List.filled_by(16, at => [-2.0, hair, 2.0, -hair][at % 4]))
   expect is_about(response.gain[2], 1.0) and response.phase[2] == pi
 }
 
 test "a cross density of exactly 0 has a gain and a phase of 0" {
-  response = by_seconds(tone([each(1.0, -1.0); 2]), tone([-1.0, 1.0]))
+  response = by_seconds(two_hertz([each(1.0, -1.0); 2]), two_hertz([-1.0, 1.0]))
   expect has_densities(response, 0.5, 0.5, (0.0, 0.0))
   expect response.gain[2] == 0.0 and response.phase[2] == 0.0
 }
 
 test "a tone that the output only partly follows" {
-  response = by_seconds(tone([4.0, 1.0]), tone([1.0, 1.0]))
+  response = by_seconds(two_hertz([4.0, 1.0]), two_hertz([1.0, 1.0]))
   expect has_densities(response, 4.25, 0.5, (1.25, 0.0))
   expect is_about(response.coherence[2], 25.0 / 34.0)
   expect is_about(response.chance_threshold(), 0.95)
   expect is_about(response.gain[2], 5.0 / 17.0) and response.phase[2] == 0.0
-  expect is_about(by_seconds(tone([1.0, 1.0]), tone([4.0, 1.0])).gain[2], 2.5)
+  expect is_about(by_seconds(two_hertz([1.0, 1.0]), two_hertz([4.0, 1.0])).gain[2], 2.5)
 }
 
 test "a frequency that one segment dominates has densities, but no gain or phase" {
-  samples = plain.mix(tone([4.0, 1.0]), List.filled_by(16, at => (tau * F64(at) / 8.0).cos()))
+  samples = plain.mix(two_hertz([4.0, 1.0]), one_hertz())
   response = by_seconds(samples, samples)
   expect has_densities(response, 4.25, 4.25, (4.25, 0.0))
   expect response.gain[2] is none and response.phase[2] is none
@@ -60,13 +60,13 @@ test "a frequency that one segment dominates has densities, but no gain or phase
 
 test "channels can be in very different units" {
   (from, to) = each((1e-100, 1e100), (1e100, 1e-100), (1e-153, 1e153), (1e153, 1e-153))
-  response = by_seconds(tone([from, from]), tone([to, to]))
+  response = by_seconds(two_hertz([from, from]), two_hertz([to, to]))
   expect is_about(response.cross_density[2].real, 0.5)
   expect is_about(response.gain[2].map(gain => gain / (to / from)), 1.0)
 }
 
 test "a rate that rounds the densities to 0 leaves the gain alone" {
-  (first, second) = (tone([1e-100, 1e-100]), tone([-3e-100, -3e-100]))
+  (first, second) = (two_hertz([1e-100, 1e-100]), two_hertz([-3e-100, -3e-100]))
   response = welch.response(first, second, 8e200, 1e200, untouched)
   expect is_about(response.gain[2], 3.0) and response.phase[2] == pi
 }
@@ -81,8 +81,8 @@ test "a delay of one sample turns the phase back in step with frequency" {
 }
 
 test "a gap in the output takes that segment out of the input's density too" {
-  first = tone([1.0, 1.0, 5.0])
-  var second = tone([2.0, 2.0, 2.0])
+  first = two_hertz([1.0, 1.0, 5.0])
+  var second = two_hertz([2.0, 2.0, 2.0])
   second[20] = F64.nan()
   response = by_seconds(first, second)
   expect response.segments.map(segment => segment.status) == [:used, :used, :skipped(20)]
@@ -169,22 +169,22 @@ test "each bad argument is refused for coherence's reason" {
   expect welch.response(x, x, 8.0, 4.0) fails :resolution_too_coarse(_)
   expect welch.response(x, x, 8.0, 0.1) fails :too_few_samples(_)
   expect welch.response(x, List.filled(40, F64.nan()), 8.0, 1.0) fails :no_complete_segment
-  expect welch.response(x, plain.tone(40, 1e160, 1.0, 8.0), 8.0, 1.0) fails :overflow
+  expect welch.response(x, plain.sine(40, 1e160, 1.0, 8.0, phase: 0.3), 8.0, 1.0) fails :overflow
   expect welch.response(x, x, 8.0, 1.0).chance_threshold(1.0) fails :bad_level(_)
 }
 
 test "a density that overflows is refused, though the power fits" {
-  (quiet, loud) = (tone([1.0, 1.0]), tone([1e150, 1e150]))
+  (quiet, loud) = (two_hertz([1.0, 1.0]), two_hertz([1e150, 1e150]))
   (first, second) = each((quiet, loud), (loud, quiet))
   expect welch.coherence(first, second, 8e-10, 1e-10, untouched) succeeds
   expect welch.response(first, second, 8e-10, 1e-10, untouched) fails :overflow
 }
 
 test "two responses can be compared" {
-  expect by_seconds(tone([1.0, 2.0]), tone([1.0, 1.0]))
-    == by_seconds(tone([1.0, 2.0]), tone([1.0, 1.0]))
-  expect by_seconds(tone([1.0, 2.0]), tone([1.0, 1.0]))
-    != by_seconds(tone([1.0, 2.0]), tone([2.0, 2.0]))
+  expect by_seconds(two_hertz([1.0, 2.0]), two_hertz([1.0, 1.0]))
+    == by_seconds(two_hertz([1.0, 2.0]), two_hertz([1.0, 1.0]))
+  expect by_seconds(two_hertz([1.0, 2.0]), two_hertz([1.0, 1.0]))
+    != by_seconds(two_hertz([1.0, 2.0]), two_hertz([2.0, 2.0]))
 }
 
 test "a resolution that's too coarse is refused with the true limit" {

@@ -56,7 +56,7 @@ test "they match it at real sizes and rates" { compare_with_plain(each(real_case
 
 test "a sine of amplitude 3 peaks at its frequency, and has a power of 4.5 under any taper" {
   options = Options { taper: each(Taper.all), trend: :mean }
-  spectrum = welch.spectrum(plain.tone(2000, 3.0, 50.0, 1000.0), 1000.0, 2.0, options)
+  spectrum = welch.spectrum(plain.sine(2000, 3.0, 50.0, 1000.0, phase: 0.3), 1000.0, 2.0, options)
   expect spectrum.total_power.is_near(4.5, 1e-12)
   peak = spectrum.density.find_max_by(density => density) else panic("there are frequencies")
   expect spectrum.frequencies[peak] == 50.0
@@ -85,15 +85,23 @@ test "very large and very small units give the same spectrum" {
 }
 
 test "samples of 1e150 aren't refused, even in a long recording" {
-  samples = plain.tone(50_000, 1e150, 50.0, 1000.0)
+  samples = plain.sine(50_000, 1e150, 50.0, 1000.0, phase: 0.3)
   resolution = each(1.0, 1000.0 / 1009.0)
   expect welch.spectrum(samples, 1000.0, resolution).total_power.is_near(0.5e300, 1e296)
   expect welch.coherence(samples, samples, 1000.0, resolution).values[50] is not none
 }
 
 test "a power or a density that overflows is refused" {
-  expect welch.spectrum(plain.tone(64, each(1e160, 1.7e308), 3.0, 16.0), 16.0, 1.0) fails :overflow
-  expect welch.spectrum(plain.tone(64, 1e10, 3.0, 16.0), 16e-300, 1e-300) fails :overflow
+  expect welch.spectrum(
+    plain.sine(64, each(1e160, 1.7e308), 3.0, 16.0, phase: 0.3),
+    16.0,
+    1.0,
+  ) fails :overflow
+  expect welch.spectrum(
+    plain.sine(64, 1e10, 3.0, 16.0, phase: 0.3),
+    16e-300,
+    1e-300,
+  ) fails :overflow
 }
 
 test "a total that overflows is refused, though each frequency's power fits" {

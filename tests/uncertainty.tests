@@ -1,7 +1,7 @@
 import math { pi }
 import welch { Options, Response, Taper, Trend, Uncertainty }
 import ../internal/plain
-import ./cases { Choices, tone, untouched }
+import ./cases { Choices, two_hertz, untouched }
 
 // The uncertainty at 2 Hz, where each second is a segment.
 fn at_tone(first: [F64], second: [F64], level: F64 = 0.95) -> Uncertainty {
@@ -11,11 +11,11 @@ fn at_tone(first: [F64], second: [F64], level: F64 = 0.95) -> Uncertainty {
 
 test "with no noise, the limits close in on the gain and the margin on 0" {
   late = List.filled_by(16, at => [0.0, 6.0, 0.0, -6.0][at % 4])
-  found = at_tone(tone([2.0, 2.0]), late)
+  found = at_tone(two_hertz([2.0, 2.0]), late)
   expect found.low_gain.is_near(3.0, 5e-7) and found.high_gain.is_near(3.0, 5e-7)
   expect found.phase_margin.is_near(0.0, 5e-7)
 
-  all = welch.response(tone([2.0, 2.0]), late, 8.0, 1.0, untouched).uncertainty()
+  all = welch.response(two_hertz([2.0, 2.0]), late, 8.0, 1.0, untouched).uncertainty()
   expect all == [none, none, found, none, none]
 }
 
@@ -28,7 +28,7 @@ test "they still hold a gain that only rounding has moved" {
 
 test "at or below the chance threshold, the low gain is 0 and the margin is π" {
   // With two segments, the threshold is the level. The coherence is 25/34, or 0.7353.
-  (first, second) = (tone([4.0, 1.0]), tone([1.0, 1.0]))
+  (first, second) = (two_hertz([4.0, 1.0]), two_hertz([1.0, 1.0]))
   below = at_tone(first, second, each(0.95, 0.7354))
   expect below.low_gain == 0.0 and below.phase_margin == pi and below.high_gain > 5.0 / 17.0
 
@@ -39,7 +39,7 @@ test "at or below the chance threshold, the low gain is 0 and the margin is π" 
 test "separate segments give a least-squares fit's limits" {
   // The slope is 2, and the residuals' squares add up to 0.12. Six complex values leave 10 degrees
   // of freedom, for which the tables give t = 2.2281 and F = 4.1028.
-  found = at_tone(tone([1.0; 6]), tone([2.1, 1.9, 2.2, 1.8, 2.1, 1.9]))
+  found = at_tone(two_hertz([1.0; 6]), two_hertz([2.1, 1.9, 2.2, 1.8, 2.1, 1.9]))
   error = (0.12 / 10.0 / 6.0).sqrt()
   (limit, radius) = (2.2281 * error, (2.0 * 4.1028).sqrt() * error)
   expect found.high_gain.is_near(2.0 + limit, 1e-5)
@@ -48,19 +48,19 @@ test "separate segments give a least-squares fit's limits" {
 }
 
 test "a gain of 0 still has a high limit" {
-  found = at_tone(tone([1.0, 1.0]), tone([1.0, -1.0]))
+  found = at_tone(two_hertz([1.0, 1.0]), two_hertz([1.0, -1.0]))
   expect found.low_gain == 0.0 and found.phase_margin == pi
   expect found.high_gain.is_near(4.30265 * 0.5.sqrt(), 1e-5)
 }
 
 test "a gain of 1e200 or 1e-200 has its limits" {
   (from, to) = each((1e-100, 1e100), (1e100, 1e-100))
-  (found, gain) = (at_tone(tone([from, from]), tone([to, to])), to / from)
+  (found, gain) = (at_tone(two_hertz([from, from]), two_hertz([to, to])), to / from)
   expect found.low_gain.is_near(gain, 1e-6 * gain) and found.high_gain.is_near(gain, 1e-6 * gain)
 }
 
 test "a limit that overflows is refused, though the gain fits" {
-  (first, second) = (tone([4e-153, 1e-153]), tone([1e153, 1e153]))
+  (first, second) = (two_hertz([4e-153, 1e-153]), two_hertz([1e153, 1e153]))
   expect at_tone(first, second, 0.95) succeeds
   expect at_tone(first, second, 0.9999999999) fails :overflow
 }
@@ -75,7 +75,7 @@ test "two segments that are nearly the same one give wide limits, and not an ove
 }
 
 test "a level that isn't between 0 and 1 is refused, even where nothing has a gain" {
-  samples = each(tone([1.0, 1.0]), tone([0.0, 0.0]))
+  samples = each(two_hertz([1.0, 1.0]), two_hertz([0.0, 0.0]))
   response = welch.response(samples, samples, 8.0, 1.0)
   expect response.uncertainty(each(0.0, 1.0, 95.0, F64.nan())) fails :bad_level(_)
 }
@@ -127,7 +127,7 @@ test "any floats give finite answers, or are refused for a reason" (pairs: List<
 
 // How often the limits and the margin hold at a 2 Hz tone that the output follows closely.
 fn short_coverage(length: Size, size: Size, options: Options) -> [F64; 2] {
-  first = plain.tone(size, 1.0, 2.0, F64(length))
+  first = plain.sine(size, 1.0, 2.0, F64(length), phase: 0.3)
   var gains = 0, phases = 0
   for seed in 0..600 {
     second = plain.mix(first.map(sample => 1e6 * sample), plain.noise(size, u64(seed)))
@@ -171,7 +171,7 @@ data Trial {
 fn Trial.tones(self) -> List<F64> {
   var samples = List.filled(@size, 0.0)
   for hertz in @hertz {
-    samples = plain.mix(samples, plain.tone(@size, 1.0, F64(hertz), 64.0))
+    samples = plain.mix(samples, plain.sine(@size, 1.0, F64(hertz), 64.0, phase: 0.3))
   }
 
   samples

@@ -1,12 +1,10 @@
 // Small recordings whose answers are pinned. They're at a rate of 8 and a resolution of 1, unless a
 // test says otherwise.
 
-import math { pi, tau }
+import math { pi }
 import welch { Options, Response, Segment, Taper }
-import ./cases { is_about, untouched }
-
-// One cycle of a 2 Hz cosine at each amplitude.
-fn cycles(amplitudes: [F64]) -> List<F64> { amplitudes.flat_map(a => [a, 0.0, -a, 0.0]) }
+import ../internal/plain
+import ./cases { cycles, is_about, untouched }
 
 fn rounds_to(value: F64?, expected: F64) -> Bool {
   value is some(found) and found.is_near(expected, 1e-4)
@@ -40,7 +38,7 @@ test "two untapered segments that are one sample apart get wide limits" {
 }
 
 test "one stray sample widens the limits more near the spectrum's end than at the tone" {
-  first = List.filled_by(1344, at => (tau * 5.0 * F64(at) / 64.0).sin())
+  first = plain.sine(1344, 1.0, 5.0, 64.0)
   var second = first.map(sample => 2.0 * sample)
   second[700] += 1.0
   response = welch.response(first, second, 64.0, 1.0, Options { taper: :rectangular })
