@@ -1,6 +1,6 @@
 import welch { PowerSplit }
 import ../internal/plain
-import ./cases { Choices, one_hertz, two_hertz, untouched }
+import ./cases { Choices, by_seconds, one_hertz, two_hertz }
 
 fn has_parts(split: PowerSplit, parts: (F64, F64, F64), tolerance: F64 = 1e-12) -> Bool {
   split.explained.is_near(parts.0, tolerance)
@@ -9,7 +9,7 @@ fn has_parts(split: PowerSplit, parts: (F64, F64, F64), tolerance: F64 = 1e-12) 
 }
 
 test "coherence is the share that's explained, and half a bin gets half of each part" {
-  response = welch.response(two_hertz([4.0, 1.0]), two_hertz([1.0, 1.0]), 8.0, 1.0, untouched)
+  response = by_seconds(two_hertz([4.0, 1.0]), two_hertz([1.0, 1.0]))
   expect has_parts(response.band_split(0.0, 4.0), (25.0 / 68.0, 9.0 / 68.0, 0.0))
   expect has_parts(response.band_split(0.0, 2.0), (25.0 / 136.0, 9.0 / 136.0, 0.0))
   expect has_parts(response.band_split(2.0, 4.0), (25.0 / 136.0, 9.0 / 136.0, 0.0))
@@ -17,12 +17,12 @@ test "coherence is the share that's explained, and half a bin gets half of each 
 
 test "power is undecided where there's no coherence" {
   samples = plain.mix(two_hertz([4.0, 1.0]), one_hertz())
-  response = welch.response(samples, samples, 8.0, 1.0, untouched)
+  response = by_seconds(samples, samples)
   expect has_parts(response.band_split(0.0, 4.0), (0.5, 0.0, 4.25))
 }
 
 test "a silent input leaves all of the output undecided" {
-  response = welch.response(two_hertz([0.0, 0.0]), two_hertz([2.0, 2.0]), 8.0, 1.0, untouched)
+  response = by_seconds(two_hertz([0.0, 0.0]), two_hertz([2.0, 2.0]))
   expect has_parts(response.band_split(0.0, 4.0), (0.0, 0.0, 2.0))
 }
 
@@ -68,7 +68,7 @@ test "the explained power is what would go if the input stopped" {
 }
 
 test "a band that's backward, or outside the spectrum, is refused" {
-  response = welch.response(two_hertz([4.0, 1.0]), two_hertz([1.0, 1.0]), 8.0, 1.0, untouched)
+  response = by_seconds(two_hertz([4.0, 1.0]), two_hertz([1.0, 1.0]))
   (low, high) = each((0.0, 4.1), (2.0, 1.0), (-1.0, 1.0), (F64.nan(), 1.0), (1.0, F64.nan()))
   expect response.band_split(low, high) fails :bad_band(_, _, _)
 }
@@ -77,7 +77,7 @@ test "a band whose power overflows is refused, though each part would fit" {
   // The input has only 1 Hz. The output has a power of 1.1e308 there, and as much at 2 Hz.
   slow = one_hertz()
   loud = plain.mix(slow, two_hertz([1.0, 1.0])).map(sample => 1.5e154 * sample)
-  response = welch.response(slow, loud, 8.0, 1.0, untouched)
+  response = by_seconds(slow, loud)
   expect response.band_split(0.0, 1.5) succeeds
   expect response.band_split(1.5, 4.0) succeeds
   expect response.band_split(0.0, 4.0) fails :overflow

@@ -2,7 +2,7 @@
 // simple enough to work out by hand.
 
 import math { pi }
-import welch { Options, Taper, Trend }
+import welch { Options, Response, Taper, Trend }
 import ../internal/plain
 
 pub data Case {
@@ -117,6 +117,15 @@ pub fn one_hertz() -> List<F64> { plain.sine(16, 1.0, 1.0, 8.0, phase: pi / 2.0)
 
 // With these, each segment stands alone and is transformed just as it is.
 pub const untouched = Options { overlap: 0.0, trend: :keep, taper: :rectangular }
+
+// The response at a rate of 8, where each second is a segment. It also checks that `coherence`
+// gives the same segments and values, so a test of those covers both calls.
+pub fn by_seconds(first: [F64], second: [F64], delay: Int = 0) -> Response {
+  response = welch.response(first, second, 8.0, 1.0, untouched, delay)
+  coherence = welch.coherence(first, second, 8.0, 1.0, untouched, delay)
+  expect coherence.segments == response.segments and coherence.values == response.coherence
+  response
+}
 
 pub fn is_about(value: F64?, expected: F64) -> Bool {
   value is some(found) and found.is_near(expected, 1e-12)

@@ -1,15 +1,7 @@
 import math { pi }
 import welch { Options, Problem, Response, Segment, Status }
 import ../internal/plain
-import ./cases { Case, Choices, is_about, real_cases, two_hertz, untouched }
-
-// Each second is a segment. Coherence has to give the same segments and values.
-fn by_seconds(first: [F64], second: [F64], delay: Int) -> Response {
-  response = welch.response(first, second, 8.0, 1.0, untouched, delay)
-  coherence = welch.coherence(first, second, 8.0, 1.0, untouched, delay)
-  expect coherence.segments == response.segments and coherence.values == response.coherence
-  response
-}
+import ./cases { Case, Choices, by_seconds, is_about, real_cases, two_hertz, untouched }
 
 fn statuses(first: [F64], second: [F64], delay: Int) -> List<Status> {
   by_seconds(first, second, delay).segments.map(segment => segment.status)

@@ -1,13 +1,8 @@
 // Coherence is none at a frequency where one segment holds over 90% of both channels' power.
 
-import welch { Coherence }
+import welch
 import ../internal/plain
-import ./cases { is_about, one_hertz, two_hertz, untouched }
-
-// Each second is a segment.
-fn by_seconds(first: [F64], second: [F64]) -> Coherence {
-  welch.coherence(first, second, 8.0, 1.0, untouched)
-}
+import ./cases { by_seconds, is_about, one_hertz, two_hertz }
 
 test "unrelated noise that's padded with zeros doesn't look coherent" {
   padding = List.filled(1450, 0.0)
@@ -20,40 +15,43 @@ test "unrelated noise that's padded with zeros doesn't look coherent" {
 test "a segment with 90.6% of the power leaves no value, and is still listed as used" {
   samples = each(two_hertz([3.1, 1.0]), two_hertz([1.0, 3.1]))
   result = by_seconds(samples, samples)
-  expect result.values[2] is none
+  expect result.coherence[2] is none
   expect result.segments.map(segment => segment.is_used()) == [true, true]
 }
 
 test "one with 89.4% leaves the value alone" {
   samples = two_hertz([2.9, 1.0])
-  expect is_about(by_seconds(samples, samples).values[2], 1.0)
+  expect is_about(by_seconds(samples, samples).coherence[2], 1.0)
 }
 
 test "so does one that dominates only one channel" {
   (uneven, even) = (two_hertz([4.0, 1.0]), two_hertz([1.0, 1.0]))
-  expect is_about(by_seconds(uneven, even).values[2], 25.0 / 34.0)
-  expect is_about(by_seconds(even, uneven).values[2], 25.0 / 34.0)
+  expect is_about(by_seconds(uneven, even).coherence[2], 25.0 / 34.0)
+  expect is_about(by_seconds(even, uneven).coherence[2], 25.0 / 34.0)
 }
 
 test "so do two segments that dominate one channel each" {
-  expect is_about(by_seconds(two_hertz([4.0, 1.0]), two_hertz([1.0, 4.0])).values[2], 64.0 / 289.0)
+  expect is_about(
+    by_seconds(two_hertz([4.0, 1.0]), two_hertz([1.0, 4.0])).coherence[2],
+    64.0 / 289.0,
+  )
 }
 
 test "a skipped segment has no share of either channel's power" {
   first = two_hertz([4.0, 1.0, 4.0])
   var second = two_hertz([4.0, 1.0, 4.0])
-  expect is_about(by_seconds(first, second).values[2], 1.0)
+  expect is_about(by_seconds(first, second).coherence[2], 1.0)
 
   second[20] = F64.nan()
   result = by_seconds(first, second)
   expect result.segments[2].status == :skipped(20)
-  expect result.values[2] is none
+  expect result.coherence[2] is none
 }
 
 test "each frequency is judged alone" {
   steady = one_hertz()
   samples = plain.mix(two_hertz([4.0, 1.0]), steady)
-  values = by_seconds(samples, samples).values
+  values = by_seconds(samples, samples).coherence
   expect is_about(values[1], 1.0)
   expect values[2] is none
 }
@@ -63,6 +61,6 @@ test "the rule holds in units that nearly overflow or underflow" {
   amplitude = each(2.9, 3.1)
   first = two_hertz([amplitude * first_unit, first_unit])
   second = two_hertz([amplitude * second_unit, second_unit])
-  value = by_seconds(first, second).values[2]
+  value = by_seconds(first, second).coherence[2]
   expect if amplitude > 3.0 { value is none } else { is_about(value, 1.0) }
 }

@@ -1,12 +1,7 @@
 import math { pi, tau }
 import welch { CrossDensity, Options, Response }
 import ../internal/plain
-import ./cases { Case, Choices, is_about, one_hertz, real_cases, two_hertz, untouched }
-
-// Each second is a segment.
-fn by_seconds(first: [F64], second: [F64]) -> Response {
-  welch.response(first, second, 8.0, 1.0, untouched)
-}
+import ./cases { Case, Choices, by_seconds, is_about, one_hertz, real_cases, two_hertz, untouched }
 
 // Says that these are the densities at 2 Hz.
 fn has_densities(response: Response, first: F64, second: F64, cross: (F64, F64)) -> Bool {

@@ -1,11 +1,11 @@
 import math { pi }
 import welch { Options, Response, Taper, Trend, Uncertainty }
 import ../internal/plain
-import ./cases { Choices, two_hertz, untouched }
+import ./cases { Choices, by_seconds, two_hertz }
 
 // The uncertainty at 2 Hz, where each second is a segment.
 fn at_tone(first: [F64], second: [F64], level: F64 = 0.95) -> Uncertainty {
-  response = welch.response(first, second, 8.0, 1.0, untouched)
+  response = by_seconds(first, second)
   response.uncertainty(level)[2] else panic("both channels have the tone")
 }
 
@@ -15,7 +15,7 @@ test "with no noise, the limits close in on the gain and the margin on 0" {
   expect found.low_gain.is_near(3.0, 5e-7) and found.high_gain.is_near(3.0, 5e-7)
   expect found.phase_margin.is_near(0.0, 5e-7)
 
-  all = welch.response(two_hertz([2.0, 2.0]), late, 8.0, 1.0, untouched).uncertainty()
+  all = by_seconds(two_hertz([2.0, 2.0]), late).uncertainty()
   expect all == [none, none, found, none, none]
 }
 

@@ -4,7 +4,7 @@
 import math { pi }
 import welch { Options, Response, Segment, Taper }
 import ../internal/plain
-import ./cases { cycles, is_about, untouched }
+import ./cases { by_seconds, cycles, is_about, untouched }
 
 fn rounds_to(value: F64?, expected: F64) -> Bool {
   value is some(found) and found.is_near(expected, 1e-4)
@@ -19,7 +19,7 @@ fn check_gain(response: Response, hertz: Size, gain: F64, low: F64, high: F64, m
 
 test "noise on the input lowers the gain" {
   first = cycles([4.0, 4.0, 2.0, 2.0, 4.0, 4.0, 2.0, 2.0])
-  response = welch.response(first, cycles([6.0; 8]), 8.0, 1.0, untouched)
+  response = by_seconds(first, cycles([6.0; 8]))
   expect is_about(response.coherence[2], 0.9)
   check_gain(response, 2, gain: 1.8, low: 1.1275, high: 2.3994, margin: 0.3395)
 }
