@@ -5,6 +5,7 @@ import math { pi }
 import welch { Options, Taper, Trend }
 import ../internal/plain
 import ./cases { Case }
+import ./long_tones
 
 type Pair = (F64, F64)
 
@@ -141,17 +142,16 @@ test "they are however faint the noise is, though long sums round" {
   for half_decades in 8..18 { check_widths(case, hertz, 10.0.pow(F64(half_decades) / 2.0)) }
 }
 
-// slow/tone_limits.stet counts how often the limits hold for these.
 test "they are for long recordings of a tone" {
   set_time_limit(120s)
-  kept = Options { taper: :rectangular, trend: :keep }
-  (hertz, length, size, gain, options) = each(
-    (5.0, 64, 13_440, 2.0, Options { taper: :rectangular }),
-    (4.0, 64, 64_000, 100.0, Options { overlap: 0.75 }),
-    (10.5, 110, 11_000, 1e5, Options { overlap: 0.99 }),
-    (30.5, 200, 12_000, 1000.0, Options { ..kept, overlap: 0.97 }),
-    (10.37, 100, 40_000, 1000.0, Options { ..kept, overlap: 0.9 }),
-  )
+  tone = each(long_tones.all)
+  case = Case {
+    rate: F64(tone.rate),
+    length: tone.rate,
+    size: tone.size,
+    options: tone.options,
+    seed: 0,
+  }
 
-  check_widths(Case { rate: F64(length), length, size, options, seed: 0 }, hertz, gain)
+  check_widths(case, tone.hertz, tone.gain)
 }

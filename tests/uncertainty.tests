@@ -2,6 +2,7 @@ import math { pi }
 import welch { Options, Response, Taper, Trend, Uncertainty }
 import ../internal/plain
 import ./cases { Choices, by_seconds, two_hertz }
+import ./coverage { count_held, pooled }
 
 // The uncertainty at 2 Hz, where each second is a segment.
 fn at_tone(first: [F64], second: [F64], level: F64 = 0.95) -> Uncertainty {
@@ -128,16 +129,13 @@ test "any floats give finite answers, or are refused for a reason" (pairs: List<
 // How often the limits and the margin hold at a 2 Hz tone that the output follows closely.
 fn short_coverage(length: Size, size: Size, options: Options) -> [F64; 2] {
   first = plain.sine(size, 1.0, 2.0, F64(length), phase: 0.3)
-  var gains = 0, phases = 0
-  for seed in 0..600 {
+  tallies = count_held(600, 1e6, 0.0, seed => {
     second = plain.mix(first.map(sample => 1e6 * sample), plain.noise(size, u64(seed)))
-    response = welch.response(first, second, F64(length), 1.0, options)
-    found = response.uncertainty()[2] else panic("both channels have the tone")
-    gains += Int(found.low_gain <= 1e6 <= found.high_gain)
-    phases += Int(response.phase[2] is some(phase) and phase.abs() <= found.phase_margin)
-  }
+    welch.response(first, second, F64(length), 1.0, options)
+  })
 
-  [F64(gains) / 600.0, F64(phases) / 600.0]
+  expect tallies[2].tries == 600
+  tallies[2].fractions()
 }
 
 test "limits hold for two untapered segments that are one sample apart" {
@@ -180,25 +178,16 @@ fn Trial.tones(self) -> List<F64> {
 // How often the 95% limits hold the true gain, and how often the margin holds the true phase.
 fn Trial.coverage(self) -> [F64; 2] {
   tones = @tones()
-  var gains = 0, phases = 0, tries = 0
-  for seed in 0..@recordings {
+  tallies = count_held(@recordings, @gain, pi, seed => {
     first = if @has_tones { copy tones } else { plain.noise(@size, u64(2 * seed)) }
     arriving = plain.late(first.map(x => -@gain * x), @delay)
     var second = plain.mix(arriving, plain.noise(@size, u64(2 * seed + 1)))
     for gap in @gaps { second[gap] = F64.nan() }
 
-    response = welch.response(first, second, 64.0, 1.0, @options, @delay)
-    limits = response.uncertainty()
-    for hertz in @hertz {
-      found = limits[hertz] else continue
-      phase = response.phase[hertz] else panic("it has limits")
-      gains += Int(found.low_gain <= @gain <= found.high_gain)
-      phases += Int(pi - phase.abs() <= found.phase_margin)
-      tries += 1
-    }
-  }
+    welch.response(first, second, 64.0, 1.0, @options, @delay)
+  })
 
-  [F64(gains) / F64(tries), F64(phases) / F64(tries)]
+  pooled(@hertz.map(hertz => tallies[hertz])).fractions()
 }
 
 test "95% limits hold the gain and the phase 95% of the time, with overlap and with gaps" {
