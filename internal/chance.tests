@@ -48,18 +48,18 @@ fn input_of(size: Size, amplitude: F64, gaps: [Int]) -> List<F64> {
   samples
 }
 
-test "n separate segments give a share of 1/n, whatever the input" {
+test "n separate segments give a chance share of 1/n, whatever the input" {
   input = input_of(96, each(0.0, 50.0), [20])
   expect shares_of(input, 16, Options { overlap: 0.0 }).all(share => share.is_near(0.2, 1e-12))
 }
 
-test "a steady tone picks up more of the noise that neighbors share" {
+test "a steady tone's chance share counts the noise that neighboring segments have in common" {
   // Ten Hann segments that overlap by half make nine pairs, with a correlation of 1/6 each.
   share = shares_of(plain.sine(352, 1.0, 7.0, 64.0, phase: 0.3), 64, Options { trend: :keep })[7]
   expect share.is_near((10.0 + 2.0 * 9.0 / 6.0) / 100.0, 1e-6)
 }
 
-test "a share matches a plain version, with any overlap, taper and gaps" {
+test "a chance share matches a plain version, with any overlap, taper and gaps" {
   options = Options { overlap: each(0.3, 0.5, 0.99), trend: :keep, taper: each(Taper.all) }
   (input, length) = (input_of(70, each(0.0, 50.0), [30, 33]), each(15, 16))
   found = shares_of(input, length, options)
@@ -68,7 +68,7 @@ test "a share matches a plain version, with any overlap, taper and gaps" {
   }
 }
 
-test "near the ends, it matches with any trend" {
+test "near the spectrum's ends, a chance share matches a plain version with any trend" {
   (shape, bin) = each((Taper.rectangular, 2), (Taper.rectangular, 6), (Taper.hann, 2))
   options = Options { overlap: each(0.5, 0.99), trend: each(Trend.all), taper: shape }
   input = input_of(70, each(0.0, 50.0), [30, 33])
@@ -76,7 +76,7 @@ test "near the ends, it matches with any trend" {
   expect found[bin].is_near(plain_share(input, 16, options, bin), 1e-12)
 }
 
-test "grouping segments that are one sample apart changes it little" {
+test "grouping segments that are one sample apart changes a chance share little" {
   set_time_limit(120s)
   options = Options { overlap: 0.999, trend: :keep, taper: each(Taper.hann, Taper.rectangular) }
   input = input_of(each(120, 200), each(0.0, 50.0), [2])
@@ -84,7 +84,7 @@ test "grouping segments that are one sample apart changes it little" {
   expect (found / (1.0 - found) / (expected / (1.0 - expected))).is_near(1.0, 0.05)
 }
 
-test "a share doesn't depend on the input's units, and silence has none" {
+test "a chance share doesn't depend on the input's units, and silence has none" {
   (input, options) = (input_of(100, 1.0, []), Options { overlap: 0.9 })
   expected = shares_of(input, 16, options)[3]
   unit = each(1e-150, 1e152)

@@ -4,7 +4,7 @@ fn has_limits(freedom: F64, tail: F64, low: F64, high: F64) -> Bool {
 }
 
 // These were worked out with mpmath, at 40 digits.
-test "the limits match a reference" {
+test "chi-squared limits match a reference" {
   expect has_limits(1.0, 0.025, 0.00098206911717526, 5.0238861873149)
   expect has_limits(2.0, 0.025, 0.05063561596858, 7.3777589082279)
   expect has_limits(3.7, 0.05, 0.59386486397726, 8.9971355676277)
@@ -17,19 +17,19 @@ test "the limits match a reference" {
   expect has_limits(50.0, 5e-17, 4.9914139334524, 182.84101436592)
 }
 
-test "a smaller tail gives wider limits" (tenths: u16, halvings: u8) {
+test "a smaller tail gives wider chi-squared limits" (tenths: u16, halvings: u8) {
   freedom = 1.0 + F64(tenths) / 10.0
   tail = 0.4.ldexp(-Int(halvings % 54))
   (inner, outer) = (limits(freedom, tail), limits(freedom, tail / 2.0))
   expect 0.0 < outer.0 < inner.0 < inner.1 < outer.1
 }
 
-test "the limits are in order even where they meet" {
+test "chi-squared limits are in order even where they meet" {
   (low, high) = limits(F64(each(10..100)) / 10.0, 0.5)
   expect low <= high
 }
 
-test "the limits converge for one segment or a billion, and for any tail" {
+test "chi-squared limits converge for one segment or a billion, and for any tail" {
   set_time_limit(120s)
   freedom = 1.7.powi(each(0..=41))
   (low, high) = limits(freedom, each(5e-17, 0.025, 0.5))

@@ -22,8 +22,10 @@ fn worst_error(length: Size, stride: Size) -> F64 {
   worst
 }
 
-test "every short length matches the definition" { expect worst_error(each(1..=130), 1) < 2e-13 }
+test "a transform of any short length matches the definition" {
+  expect worst_error(each(1..=130), 1) < 2e-13
+}
 
-test "long lengths stay accurate, whether they're prime, twice a prime or have small factors" {
+test "a long transform is accurate, whether its length is prime, twice one or has small factors" {
   expect worst_error(each(10_007, 20_014, 16_384, 11_025, 44_100), 997) < 1e-11
 }

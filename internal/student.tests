@@ -1,5 +1,5 @@
 // These were worked out with mpmath, at 40 digits.
-test "the limit matches a reference" {
+test "Student's limit matches a reference" {
   (freedom, level, expected) = each(
     (2.0, 0.1, 0.1421338109),
     (2.0, 0.95, 4.30265273),
@@ -19,7 +19,7 @@ test "the limit matches a reference" {
   expect limit(freedom, level).is_near(expected, 1e-6 * expected)
 }
 
-test "with one degree of freedom, it's a tangent" {
+test "with one degree of freedom, Student's limit is a tangent" {
   level = each(0.1, 0.95, 0.999999)
   expected = (pi / 2.0 * level).tan()
   expect limit(1.0, level).is_near(expected, 1e-4 * expected)
@@ -30,7 +30,7 @@ test "half of the radius's square is the tables' F, for 2 degrees of freedom on 
   expect (radius(freedom, level).powi(2) / 2.0).is_near(expected, 1e-3)
 }
 
-test "both grow with the level, and the limit stays inside the radius" {
+test "Student's limit and radius grow with the level, and the limit stays inside the radius" {
   freedom = each(1.0, 2.0, 2.001, 9.5, 1e12)
   levels = [1e-300, 1e-15, 1e-3, 0.5, 0.95, 0.95.nextafter(1.0), 1.0.nextafter(0.0)]
   expect levels.map(level => limit(freedom, level)).is_sorted()

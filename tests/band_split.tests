@@ -26,7 +26,7 @@ test "a silent input leaves all of the output undecided" {
   expect has_parts(response.band_split(0.0, 4.0), (0.0, 0.0, 2.0))
 }
 
-test "the parts add up to the output's power, and over bands that meet" (
+test "a band's parts add up to the output's power, and over bands that meet" (
   choices: Choices,
   second_gap: u8?,
   cuts: List<u8>,
@@ -67,7 +67,7 @@ test "the explained power is what would go if the input stopped" {
   )
 }
 
-test "a band that's backward, or outside the spectrum, is refused" {
+test "a split of a band that's backward, or outside the spectrum, is refused" {
   response = by_seconds(two_hertz([4.0, 1.0]), two_hertz([1.0, 1.0]))
   (low, high) = each((0.0, 4.1), (2.0, 1.0), (-1.0, 1.0), (F64.nan(), 1.0), (1.0, F64.nan()))
   expect response.band_split(low, high) fails :bad_band(_, _, _)

@@ -83,12 +83,14 @@ test "coherence matches a plain version" (choices: Choices, second_gap: u8?) {
   compare_with_plain(choices.short_case(), second_gap)
 }
 
-test "it matches for long segments" (choices: Choices, second_gap: u8?) {
+test "coherence matches a plain version for long segments" (choices: Choices, second_gap: u8?) {
   set_time_limit(120s)
   compare_with_plain(choices.long_case(), second_gap)
 }
 
-test "it matches at real sizes and rates" { compare_with_plain(each(real_cases), none) }
+test "coherence matches a plain version at real sizes and rates" {
+  compare_with_plain(each(real_cases), none)
+}
 
 type Exponent = Int where -130 <= it <= 130
 
@@ -99,7 +101,7 @@ fn with_burst(take samples: List<F64>, case: Case, position: u8, gain: u8) -> Li
   samples
 }
 
-test "it matches when each channel has a burst, wherever that is and whatever the units" (
+test "coherence matches a plain version with a burst anywhere in each channel, in any units" (
   choices: Choices,
   position: u8,
   other_position: u8?,
@@ -186,7 +188,7 @@ test "a channel that's stuck or only drifts has no coherence, even with itself" 
   expect welch.coherence(first, second, 1000.0, 1.0, options).values.all(value => value is none)
 }
 
-test "nor do two drifting channels, in segments of a million samples" {
+test "two drifting channels have no coherence, even in segments of a million samples" {
   set_time_limit(120s)
   rising = List.filled_by(1_500_000, at => F64(at))
   falling = rising.map(sample => -0.3 * sample)
@@ -199,7 +201,7 @@ test "a faint signal on a large offset isn't mistaken for rounding" {
   expect welch.coherence(faint, faint, 1000.0, 1.0, options).values.all(value => value is not none)
 }
 
-test "nor is a tone that's only in the samples' last few bits" {
+test "a tone that's only in the samples' last few bits isn't mistaken for rounding" {
   faint = plain.sine(32, 32.0 * F64.epsilon(), 2.0, 8.0, phase: 0.3).map(sample => 1.0 + sample)
   expect welch.coherence(faint, faint, 8.0, 1.0).values[2] is not none
 }
@@ -278,7 +280,7 @@ test "skipped segments don't lower the chance threshold" {
   compare_threshold_with_plain(Case { rate: 50.0, length: 32, size: 300, gaps: [40, 100, 250] })
 }
 
-test "nor do hundreds of segments that are one sample apart" {
+test "hundreds of segments that are one sample apart don't lower the chance threshold" {
   set_time_limit(120s)
   options = Options { overlap: 0.999, taper: :rectangular }
   compare_threshold_with_plain(Case { rate: 50.0, length: 300, size: 620, options })
@@ -318,7 +320,7 @@ test "every coherence has a threshold from 0 to 1" (choices: Choices) {
   expect 0.0 < result.chance_threshold() <= 1.0
 }
 
-test "two results can be compared" {
+test "two coherence results can be compared" {
   (x, y, z) = (plain.noise(40, 1), plain.noise(40, 2), plain.noise(40, 3))
   expect welch.coherence(x, y, 8.0, 1.0) == welch.coherence(x, y, 8.0, 1.0, Options {})
   expect welch.coherence(x, y, 8.0, 1.0) != welch.coherence(x, z, 8.0, 1.0)

@@ -102,23 +102,23 @@ fn compare_with_plain(case: Case) {
   }
 }
 
-test "a band's limits match a plain version" (choices: Choices) {
+test "a confidence band matches a plain version" (choices: Choices) {
   set_time_limit(120s)
   compare_with_plain(choices.short_case())
 }
 
-test "they match it for the shortest segments, where the trend takes most of the power" {
+test "a confidence band matches a plain version where short segments lose most to the trend" {
   options = Options { trend: each(Trend.all), taper: each(Taper.all) }
   compare_with_plain(Case { rate: 50.0, length: each(3..=8), size: each(8, 30), options })
 }
 
-test "they match it where the middle bins share an answer, with every taper and trend" {
+test "a confidence band matches a plain version where the middle bins share an answer" {
   set_time_limit(120s)
   options = Options { overlap: each(0.5, 0.9), trend: each(Trend.all), taper: each(Taper.all) }
   compare_with_plain(Case { rate: 50.0, length: each(75, 128), size: 400, options, gaps: [150] })
 }
 
-test "they match it at a real size" {
+test "a confidence band matches a plain version at a real size" {
   set_time_limit(120s)
   options = Options { taper: each(Taper.hann, Taper.rectangular) }
   compare_with_plain(Case { rate: 48_000.0, length: 600, size: 3000, options, gaps: [1000] })
@@ -149,12 +149,12 @@ test "a band at a higher level contains one at a lower level" (choices: Choices)
   }
 }
 
-test "a level that isn't between 0 and 1 is refused" {
+test "a confidence band at a level that isn't between 0 and 1 is refused" {
   spectrum = welch.spectrum(plain.noise(20, 1), 10.0, 1.0)
   expect spectrum.confidence_band(each(0.0, 1.0, 95.0, F64.nan())) fails :bad_level(_)
 }
 
-test "a limit that overflows is refused, though the density fits" {
+test "a confidence band that overflows is refused, though the density fits" {
   spectrum = welch.spectrum([1e153, -1e153, 1e153, -1e153], 4.0, 1.0)
   expect spectrum.confidence_band(0.5) succeeds
   expect spectrum.confidence_band(0.99) fails :overflow

@@ -29,7 +29,7 @@ fn refusal(
 const source = two_hertz([2.0, 2.0]) + List.filled(3, 0.0)
 const tripled = List.filled(3, 9.0) + two_hertz([6.0, 6.0])
 
-test "a tone that's tripled and 3 samples late" {
+test "a tone that's tripled and 3 samples late has gain 3 and phase 0, given its delay" {
   response = by_seconds(source, tripled, 3)
   expect response.segments
     == [Segment { start: 0, end: 8, status: :used }, Segment { start: 8, end: 16, status: :used }]
@@ -48,7 +48,7 @@ test "the phase and the cross density show what's left once the delay is taken o
   expect is_about(response.cross_density[2].imaginary, 6.0 * phase.sin())
 }
 
-test "a late tone that only partly follows the input" {
+test "a late tone that only partly follows the input is partly explained, given its delay" {
   first = two_hertz([4.0, 1.0]) + List.filled(5, 0.0)
   response = by_seconds(first, List.filled(5, 7.0) + two_hertz([1.0, 1.0]), 5)
   expect is_about(response.coherence[2], 25.0 / 34.0) and is_about(response.gain[2], 5.0 / 17.0)
@@ -114,7 +114,7 @@ test "with a delay and room for one segment, the reason is that two are needed" 
     == "coherence needs two complete segments, since one always looks perfect"
 }
 
-test "gaps are still the reason where the delay isn't" {
+test "if every segment has a gap and the delay isn't too long, the reason is the gaps" {
   (size, delay) = each((1000, 10), (1000, 904), (70, 0))
   expect reason(List.filled(size, F64.nan()), plain.noise(size, 2), delay)
     == "every segment has a gap: a coarser resolution makes them shorter"
@@ -142,7 +142,7 @@ test "the delay is refused before the segments are counted" {
   expect refusal(source[..8], tripled[..8], 8) is some(:bad_delay(8, 8))
 }
 
-test "empty channels are still refused as too short, though 0 is their size" {
+test "empty channels are refused as too short, and not for their delay of 0" {
   expect refusal([], [], 0) is some(:too_few_samples(_))
 }
 
@@ -183,7 +183,9 @@ test "a late copy has gain 1, phase 0 and coherence 1, whatever came before it" 
   check_late_copy(case, Int(delay) % case.size, filler)
 }
 
-test "it does at real sizes and rates" { check_late_copy(each(real_cases), each(1, 600), 1e300) }
+test "a late copy has gain 1, phase 0 and coherence 1 at real sizes and rates" {
+  check_late_copy(each(real_cases), each(1, 600), 1e300)
+}
 
 // What's wrong with a delay that would leave fewer than two segments of a recording with no gap.
 fn delay_problem(case: Case, delay: Size) -> Problem? {

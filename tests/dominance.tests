@@ -12,25 +12,25 @@ test "unrelated noise that's padded with zeros doesn't look coherent" {
   expect values.count(value => value is none) >= 490
 }
 
-test "a segment with 90.6% of the power leaves no value, and is still listed as used" {
+test "a segment with 90.6% of the power leaves no coherence value, and is still listed as used" {
   samples = each(two_hertz([3.1, 1.0]), two_hertz([1.0, 3.1]))
   result = by_seconds(samples, samples)
   expect result.coherence[2] is none
   expect result.segments.map(segment => segment.is_used()) == [true, true]
 }
 
-test "one with 89.4% leaves the value alone" {
+test "a segment with 89.4% of the power leaves the coherence value alone" {
   samples = two_hertz([2.9, 1.0])
   expect is_about(by_seconds(samples, samples).coherence[2], 1.0)
 }
 
-test "so does one that dominates only one channel" {
+test "a segment that dominates only one channel leaves the coherence value alone" {
   (uneven, even) = (two_hertz([4.0, 1.0]), two_hertz([1.0, 1.0]))
   expect is_about(by_seconds(uneven, even).coherence[2], 25.0 / 34.0)
   expect is_about(by_seconds(even, uneven).coherence[2], 25.0 / 34.0)
 }
 
-test "so do two segments that dominate one channel each" {
+test "two segments that dominate one channel each leave the coherence value alone" {
   expect is_about(
     by_seconds(two_hertz([4.0, 1.0]), two_hertz([1.0, 4.0])).coherence[2],
     64.0 / 289.0,
@@ -48,7 +48,7 @@ test "a skipped segment has no share of either channel's power" {
   expect result.coherence[2] is none
 }
 
-test "each frequency is judged alone" {
+test "a segment that dominates one frequency leaves the coherence at the others alone" {
   steady = one_hertz()
   samples = plain.mix(two_hertz([4.0, 1.0]), steady)
   values = by_seconds(samples, samples).coherence
@@ -56,7 +56,7 @@ test "each frequency is judged alone" {
   expect values[2] is none
 }
 
-test "the rule holds in units that nearly overflow or underflow" {
+test "a segment dominates above 90% of the power, even in units that nearly overflow or underflow" {
   (first_unit, second_unit) = (each(1e-153, 1e153), each(1e-153, 1e153))
   amplitude = each(2.9, 3.1)
   first = two_hertz([amplitude * first_unit, first_unit])

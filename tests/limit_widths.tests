@@ -120,7 +120,7 @@ test "95% limits are as wide as the fit's errors call for, with any input and op
   check_widths(case, F64(Int(quarter_hertz) % (2 * length)) / 4.0, F64(10.pow(gain)))
 }
 
-test "they are near both ends of the spectrum, where the trend and a mirror image matter" {
+test "limits are wide enough near the spectrum's ends, where the trend and a mirror image matter" {
   set_time_limit(120s)
   options = Options { overlap: each(0.5, 0.67), trend: each(Trend.all), taper: each(Taper.all) }
   case = Case { rate: 32.0, length: 32, size: 1600, options }
@@ -129,20 +129,20 @@ test "they are near both ends of the spectrum, where the trend and a mirror imag
   }
 }
 
-test "they are far from a tone, when segments overlap almost entirely" {
+test "limits are wide enough far from a tone, when segments overlap almost entirely" {
   set_time_limit(120s)
   options = Options { overlap: 0.99, taper: each(Taper.all) }
   check_widths(Case { rate: 110.0, length: 110, size: 1100, options }, 10.5, 1e5)
 }
 
-test "they are however faint the noise is, though long sums round" {
+test "limits are wide enough however faint the noise is, though long sums round" {
   set_time_limit(120s)
   case = Case { rate: 16.0, length: 16, size: each(160, 16_000) }
   hertz = each(0.0, 4.0, 4.3)
   for half_decades in 8..18 { check_widths(case, hertz, 10.0.pow(F64(half_decades) / 2.0)) }
 }
 
-test "they are for long recordings of a tone" {
+test "limits are wide enough for long recordings of a tone" {
   set_time_limit(120s)
   tone = each(long_tones.all)
   case = Case {

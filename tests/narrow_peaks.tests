@@ -44,7 +44,7 @@ test "limits hold on a floor that rings only once the resolution shows its peak"
   expect least <= held <= most
 }
 
-test "so does the chance threshold, for two unrelated noises that ring" {
+test "the chance threshold holds for noises that ring only once the resolution shows their peak" {
   set_time_limit(120s)
   (resolution, bin, least, most) =
     each((5.0, 6, 0.53, 0.66), (1.0, 30, 0.13, 0.24), (0.2, 150, 0.03, 0.089))
@@ -56,7 +56,7 @@ test "so does the chance threshold, for two unrelated noises that ring" {
   expect least <= passed <= most
 }
 
-test "so does a confidence band" {
+test "a confidence band holds for noise that rings only once the resolution shows its peak" {
   set_time_limit(120s)
   (resolution, bin, least, most) =
     each((5.0, 6, 0.0, 0.0), (1.0, 30, 0.0, 0.0), (0.2, 150, 0.9, 0.97))
@@ -68,7 +68,7 @@ test "so does a confidence band" {
   expect least <= held <= most
 }
 
-test "a finer resolution gives the peak away, since the noise's density rises" {
+test "a finer resolution gives a narrow peak away, since the noise's density rises" {
   (resolution, bin, expected) = each((5.0, 6, 0.012), (1.0, 30, 0.045), (0.2, 150, 0.085))
   var mean = 0.0
   for seed in 0..20 {

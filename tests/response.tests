@@ -11,7 +11,7 @@ fn has_densities(response: Response, first: F64, second: F64, cross: (F64, F64))
     and is_about(response.cross_density[2].imaginary, cross.1)
 }
 
-test "a tone that's tripled and a quarter of a turn late" {
+test "a tone that's tripled and a quarter of a turn late has gain 3 and phase -π/2" {
   late = List.filled_by(16, at => [0.0, 6.0, 0.0, -6.0][at % 4])
   response = by_seconds(two_hertz([2.0, 2.0]), late)
   expect has_densities(response, 2.0, 18.0, (0.0, -6.0))
@@ -36,7 +36,7 @@ test "a cross density of exactly 0 has a gain and a phase of 0" {
   expect response.gain[2] == 0.0 and response.phase[2] == 0.0
 }
 
-test "a tone that the output only partly follows" {
+test "where the output only partly follows, the gain is the cross density over the input's" {
   response = by_seconds(two_hertz([4.0, 1.0]), two_hertz([1.0, 1.0]))
   expect has_densities(response, 4.25, 0.5, (1.25, 0.0))
   expect is_about(response.coherence[2], 25.0 / 34.0)
@@ -53,7 +53,7 @@ test "a frequency that one segment dominates has densities, but no gain or phase
   expect is_about(response.gain[1], 1.0)
 }
 
-test "channels can be in very different units" {
+test "the gain is right for channels in very different units" {
   (from, to) = each((1e-100, 1e100), (1e100, 1e-100), (1e-153, 1e153), (1e153, 1e-153))
   response = by_seconds(two_hertz([from, from]), two_hertz([to, to]))
   expect is_about(response.cross_density[2].real, 0.5)
@@ -124,12 +124,18 @@ test "a response matches a plain version" (choices: Choices, second_gap: u8?) {
   compare_with_plain(choices.short_case(), second_gap)
 }
 
-test "it matches with any delay" (choices: Choices, second_gap: u8?, delay: u8) {
+test "a response matches a plain version with any delay" (
+  choices: Choices,
+  second_gap: u8?,
+  delay: u8,
+) {
   case = choices.short_case()
   compare_with_plain(case, second_gap, Int(delay) % case.size)
 }
 
-test "it matches at real sizes and rates" { compare_with_plain(each(real_cases), none) }
+test "a response matches a plain version at real sizes and rates" {
+  compare_with_plain(each(real_cases), none)
+}
 
 test "a channel's cross density with itself is its spectrum's density" {
   case = each(real_cases)
@@ -140,7 +146,10 @@ test "a channel's cross density with itself is its spectrum's density" {
   expect response.cross_density == density.map(real => CrossDensity { real, imaginary: 0.0 })
 }
 
-test "it has what coherence has, or is refused as that is" (choices: Choices, second_gap: u8?) {
+test "a response has what coherence has, or is refused likewise" (
+  choices: Choices,
+  second_gap: u8?,
+) {
   case = choices.short_case()
   (first, second) = (case.samples(), case.follower(second_gap))
   (rate, resolution, options) = (case.rate, case.resolution(), case.options)
@@ -155,7 +164,7 @@ test "it has what coherence has, or is refused as that is" (choices: Choices, se
   expect response.chance_threshold(0.8) == coherence.chance_threshold(0.8)
 }
 
-test "each bad argument is refused for coherence's reason" {
+test "a response refuses each bad argument for coherence's reason" {
   x = plain.noise(40, 1)
   expect welch.response(x, x[1..], 0.0, 1.0) fails :different_sizes(40, 39)
   expect welch.response(x, x, 0.0, 1.0) fails :bad_rate(_)

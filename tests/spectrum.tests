@@ -47,12 +47,14 @@ test "the density and the total power match a plain version" (choices: Choices) 
   compare_with_plain(choices.short_case())
 }
 
-test "they match it for long segments" (choices: Choices) {
+test "the density and the total power match a plain version for long segments" (choices: Choices) {
   set_time_limit(120s)
   compare_with_plain(choices.long_case())
 }
 
-test "they match it at real sizes and rates" { compare_with_plain(each(real_cases)) }
+test "the density and the total power match a plain version at real sizes and rates" {
+  compare_with_plain(each(real_cases))
+}
 
 test "a sine of amplitude 3 peaks at its frequency, and has a power of 4.5 under any taper" {
   options = Options { taper: each(Taper.all), trend: :mean }
@@ -92,16 +94,11 @@ test "samples of 1e150 aren't refused, even in a long recording" {
 }
 
 test "a power or a density that overflows is refused" {
-  expect welch.spectrum(
-    plain.sine(64, each(1e160, 1.7e308), 3.0, 16.0, phase: 0.3),
-    16.0,
-    1.0,
-  ) fails :overflow
-  expect welch.spectrum(
-    plain.sine(64, 1e10, 3.0, 16.0, phase: 0.3),
-    16e-300,
-    1e-300,
-  ) fails :overflow
+  huge = plain.sine(64, each(1e160, 1.7e308), 3.0, 16.0, phase: 0.3)
+  expect welch.spectrum(huge, 16.0, 1.0) fails :overflow
+
+  large = plain.sine(64, 1e10, 3.0, 16.0, phase: 0.3)
+  expect welch.spectrum(large, 16e-300, 1e-300) fails :overflow
 }
 
 test "a total that overflows is refused, though each frequency's power fits" {

@@ -20,7 +20,7 @@ test "with no noise, the limits close in on the gain and the margin on 0" {
   expect all == [none, none, found, none, none]
 }
 
-test "they still hold a gain that only rounding has moved" {
+test "an exact copy's limits hold a gain that only rounding has moved" {
   first = plain.noise(2000, 1)
   for found in welch.response(first, first.map(sample => 0.7 * sample), 64.0, 1.0).uncertainty() {
     expect found is some(limits) and limits.low_gain <= 0.7 <= limits.high_gain
@@ -60,7 +60,7 @@ test "a gain of 1e200 or 1e-200 has its limits" {
   expect found.low_gain.is_near(gain, 1e-6 * gain) and found.high_gain.is_near(gain, 1e-6 * gain)
 }
 
-test "a limit that overflows is refused, though the gain fits" {
+test "a high gain that overflows is refused, though the gain fits" {
   (first, second) = (two_hertz([4e-153, 1e-153]), two_hertz([1e153, 1e153]))
   expect at_tone(first, second, 0.95) succeeds
   expect at_tone(first, second, 0.9999999999) fails :overflow
@@ -117,7 +117,7 @@ test "the limits include the gain, and widen with the level" (choices: Choices, 
   check_limits(response, [1e-300, 0.5, 0.95, 0.95.nextafter(1.0), 1.0.nextafter(0.0)])
 }
 
-test "any floats give finite answers, or are refused for a reason" (pairs: List<(F64, F64)>) {
+test "any floats give a finite gain, phase and limits, or a refusal" (pairs: List<(F64, F64)>) {
   (first, second) = (pairs.map(pair => pair.0), pairs.map(pair => pair.1))
   _ = welch.coherence(first, second, 4.0, 1.0) catch _ { return }
   response = welch.response(first, second, 4.0, 1.0)
@@ -145,7 +145,7 @@ test "limits hold for two untapered segments that are one sample apart" {
 }
 
 // Exact standard errors can't show this, since it depends on how well the noise itself is known.
-test "they hold for the fewest segments, with any taper and however little is new in each" {
+test "limits hold for the fewest segments, with any taper and however little is new in each" {
   set_time_limit(120s)
   (size, overlap) = each((9, 0.9), (10, 0.9), (10, 0.75), (12, 0.5))
   options = Options { overlap, trend: each(Trend.line, Trend.keep), taper: each(Taper.all) }
@@ -196,7 +196,7 @@ test "95% limits hold the gain and the phase 95% of the time, with overlap and w
   expect trial.coverage().filter(fraction => not (0.93 <= fraction <= 0.97)) == []
 }
 
-test "they do with other tapers, few segments, heavy overlap and many gaps" {
+test "95% limits hold 95% of the time with other tapers, few segments, heavy overlap or many gaps" {
   set_time_limit(120s)
   trial = each(
     Trial { options: Options { taper: :rectangular, trend: :mean } },
@@ -208,14 +208,14 @@ test "they do with other tapers, few segments, heavy overlap and many gaps" {
   expect trial.coverage().filter(fraction => not (0.93 <= fraction <= 0.97)) == []
 }
 
-test "they do for a late output, given its delay" {
+test "95% limits hold 95% of the time for a late output, given its delay" {
   set_time_limit(120s)
   trial = each(Trial { size: 1368, delay: 24 }, Trial { delay: 500, gaps: [900] })
   expect trial.coverage().filter(fraction => not (0.93 <= fraction <= 0.97)) == []
 }
 
 // Limits that supposed a noisy input would hold only about 90% of the time here.
-test "they do when the input is a steady tone, as a motor's is" {
+test "95% limits hold 95% of the time when the input is a steady tone, as a motor's is" {
   set_time_limit(120s)
   options = each(Options {}, Options { overlap: 0.75 }, Options { taper: Taper.rectangular })
   hertz = List.filled_by(7, at => 4 + 4 * at)
@@ -224,14 +224,14 @@ test "they do when the input is a steady tone, as a motor's is" {
 }
 
 // Removing a line takes more from the sine in this bin than from the cosine.
-test "they do at a tone whose gain and phase get different amounts of the noise" {
+test "95% limits hold 95% of the time at a tone whose gain and phase get unequal noise" {
   set_time_limit(120s)
   options = Options { taper: :rectangular }
   trial = Trial { options, has_tones: true, hertz: [2], recordings: 2000 }
   expect trial.coverage().filter(fraction => not (0.935 <= fraction <= 0.965)) == []
 }
 
-test "they do when the noise is so faint that coherence is within rounding of 1" {
+test "95% limits hold 95% of the time when coherence is within rounding of 1" {
   set_time_limit(120s)
   trial = each(
     Trial { size: 6400, gain: 3e7 },
@@ -241,7 +241,7 @@ test "they do when the noise is so faint that coherence is within rounding of 1"
   expect trial.coverage().filter(fraction => not (0.93 <= fraction <= 0.97)) == []
 }
 
-test "where the gain is weak or the segments are nearly the same, they err toward caution" {
+test "limits err toward caution where the gain is weak or the segments are nearly the same" {
   set_time_limit(120s)
   trial = each(
     Trial { gain: 0.0 },
