@@ -160,6 +160,18 @@ test "giving the delay restores the gain that it cost" {
   expect response.uncertainty().all(found => found is some(limits) and limits.phase_margin < 1e-7)
 }
 
+test "one sample of delay that isn't given can put the gain outside very tight limits" {
+  set_time_limit(120s)
+  first = plain.noise(640_000, 1)
+  second = plain.mix(plain.late(first, 1), plain.noise(640_000, 2).map(sample => 0.01 * sample))
+  response = welch.response(first, second, 64.0, 1.0)
+  limits = response.uncertainty()
+  for hertz in 2..=30 {
+    expect response.gain[hertz] is some(gain) and 0.9975 < gain < 0.9995
+    expect limits[hertz] is some(found) and found.high_gain < 1.0
+  }
+}
+
 fn check_late_copy(case: Case, delay: Size, filler: F64) {
   first = case.samples()
   second = plain.late(first, delay, filler)
