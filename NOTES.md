@@ -22,7 +22,6 @@
 
 ## Other rules that a user would notice
 Segments and frequencies:
-- NaN or an infinity marks a missing sample. A recording that marks its gaps another way, such as -999, has to be converted first.
 - A segment has at least 3 samples. A resolution that's within rounding of half the rate, such as 3.9999999999999996 at a rate of 8, is refused as half the rate is.
 - A recording of 0 or 1 samples with too coarse a resolution can be told that it needs 1 or 2 samples, though that many would be refused too.
 - The overlap's rounding goes by the number as it was written, so 0.29 of 100 samples is 29.
