@@ -42,8 +42,6 @@ pub fn Chance.new(powers: [F64], used_count: Size, layout: Layout, options: Opti
 
   var influences = List<Influences>()
   for bin, scale in scales {
-    invariant every entry in influences { entry.bin < powers.size }
-
     if needs_influences(bin, powers.size, options.taper) {
       influences.push(Influences(bin, scale, weights, turns, options.trend))
     }

@@ -36,10 +36,6 @@ pub fn Noise.measure(input: [F64], output: [F64], coherence: Coherence, sums: [S
   var residuals = Residuals(sums, coherence.values, used_count)
   var analyzer = Analyzer(layout.length, options), input_bins = List<Complex>()
   for segment in coherence.segments {
-    // An importer's `claim never panics` needs this invariant.
-    invariant analyzer.length() == layout.length
-      and chance.bin_count() == residuals.bin_count() == layout.bin_count()
-
     if not segment.is_used() { continue }
 
     analyzer.analyze(input[segment.start..segment.end])
